@@ -1,0 +1,120 @@
+// The rules that the coordinator follows for one transaction. This is the "presumed any" protocol:
+// the coordinator presumes nothing itself, and forgets a transaction once each system that might
+// still ask would presume the true outcome.
+import ./protocol { Effects, Message, Name, Outcome, Reply, Request, Role, Write, must_acknowledge }
+
+// What the coordinator holds in memory.
+pub type Stage =
+  | voting               // It awaits votes.
+  | completing(Outcome)  // It awaits acknowledgments.
+  | crashed              // It has yet to read its log, and answers nothing.
+  | forgotten
+
+// The records on disk. Each names the systems that have to acknowledge, which is all that recovery
+// needs. An initiation record with no commit record stands for an abort.
+pub data Log { initiation: Set<Name>? = none, commit: Set<Name>? = none }
+
+pub fn Log.is_empty(self) -> Bool { @initiation is none and @commit is none }
+
+pub type Coordinator {
+  pub readonly log: Log = Log {},
+  // A crash loses the rest.
+  pub readonly stage: Stage,
+  pub readonly members: Map<Name, Role> = Map(),
+  pub readonly awaited: Set<Name> = Set(),
+}
+
+pub fn Coordinator.begin(members: Map<Name, Role>) -> (Coordinator, Effects) {
+  everyone = members.keys()
+  var coordinator = Coordinator { stage: :voting, members, awaited: Set.of(everyone) }
+  var effects = Effects { messages: tell(everyone, :prepare) }
+
+  // A crash during the vote aborts. With no record, a system that presumes commit would commit.
+  misled = acknowledgers(members, :abort)
+  if not misled.is_empty() {
+    coordinator.log.initiation = misled
+    effects.writes.push(:forced(:initiation))
+  }
+
+  (coordinator, effects)
+}
+
+pub fn Coordinator.receive(edit self, from: Name, reply: Reply) -> Effects {
+  match (@stage, reply) {
+    (:voting, :yes) if @awaited.has(from) => {
+      @awaited.swap_remove(from)
+      if @awaited.is_empty() { @decide(:commit) } else { Effects {} }
+    }
+    (:voting, :no) if @awaited.has(from) => @decide(:abort)
+    (:completing(_), :acknowledgment) => {
+      @awaited.swap_remove(from)
+      Effects { writes: @forget_if_done() }
+    }
+    (:completing(outcome), :inquiry) => Effects { messages: [:request(from, :decision(outcome))] }
+    (:forgotten, :inquiry) => Effects { messages: [:request(from, :no_record)] }
+    else => Effects {}
+  }
+}
+
+pub fn Coordinator.time_out(edit self) -> Effects {
+  match @stage {
+    :voting => @decide(:abort)
+    :completing(outcome) => Effects { messages: tell(@awaited.keys(), :decision(outcome)) }
+    :crashed | :forgotten => Effects {}
+  }
+}
+
+// The records go together, when the end record reaches the disk. If the commit record went first,
+// the initiation record would turn the commit into an abort.
+pub fn Coordinator.flush(edit self) {
+  if @stage == :forgotten { @log = Log {} }
+}
+
+pub fn Coordinator.crash(edit self) { self = Coordinator { log: @log, stage: :crashed } }
+
+// Acknowledgments aren't logged, so recovery collects them all again.
+pub fn Coordinator.recover(edit self) -> Effects {
+  if @stage != :crashed { return Effects {} }
+  if @log.commit is some(named) { return @resume(:commit, named) }
+  if @log.initiation is some(named) { return @resume(:abort, named) }
+  @stage = :forgotten
+  Effects {}
+}
+
+fn Coordinator.resume(edit self, outcome: Outcome, named: Set<Name>) -> Effects {
+  (@stage, @awaited) = (:completing(outcome), named)
+  Effects { writes: @forget_if_done(), messages: tell(named.keys(), :decision(outcome)) }
+}
+
+// An abort needs no record of its own: the initiation record covers everyone that it could mislead.
+fn Coordinator.decide(edit self, outcome: Outcome) -> Effects {
+  told = writers(@members)
+  (@stage, @awaited) = (:completing(outcome), acknowledgers(@members, outcome))
+
+  var writes = List<Write>()
+  if outcome == :commit and not told.is_empty() {
+    @log.commit = @awaited
+    writes.push(:forced(:decision(:commit)))
+  }
+
+  Effects { outcome, writes: writes + @forget_if_done(), messages: tell(told, :decision(outcome)) }
+}
+
+// The end record is lazy, since losing it only repeats the second phase.
+fn Coordinator.forget_if_done(edit self) -> List<Write> {
+  if not @awaited.is_empty() { return [] }
+  self = Coordinator { log: @log, stage: :forgotten }
+  if @log.is_empty() { [] } else { [:lazy(:end)] }
+}
+
+fn acknowledgers(members: Map<Name, Role>, outcome: Outcome) -> Set<Name> {
+  Set.of(members.filter((_, role) => must_acknowledge(role, outcome)).keys())
+}
+
+fn writers(members: Map<Name, Role>) -> List<Name> {
+  members.filter((_, role) => role != :read_only).keys()
+}
+
+fn tell(names: [Name], request: Request) -> List<Message> {
+  names.map(name => :request(name, request))
+}

@@ -108,6 +108,10 @@ fn Coordinator.forget_if_done(edit self) -> List<Write> {
 }
 
 fn acknowledgers(members: Map<Name, Role>, outcome: Outcome) -> Set<Name> {
+  claim every name: Name {
+    result.has(name) == (members.get(name) is some(role) and must_acknowledge(role, outcome))
+  }
+
   Set.of(members.filter((_, role) => must_acknowledge(role, outcome)).keys())
 }
 
@@ -116,5 +120,9 @@ fn writers(members: Map<Name, Role>) -> List<Name> {
 }
 
 fn tell(names: [Name], request: Request) -> List<Message> {
+  claim every message in result {
+    message is :request(name, sent) and sent == request and names.has(name)
+  }
+
   names.map(name => :request(name, request))
 }

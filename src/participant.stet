@@ -13,7 +13,7 @@ pub type Participant {
   pub readonly stage: Stage = :working,
   // What the system's own data shows. No rule reads this, since it outlives the records.
   pub readonly applied: Outcome? = none,
-  refuses: Bool,
+  pub readonly refuses: Bool,
 }
 
 pub fn Participant.new(name: Name, role: Role, refuses: Bool = false) -> Participant {

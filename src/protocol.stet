@@ -38,6 +38,13 @@ pub type Reply = yes | no | acknowledgment | inquiry
 
 pub type Message = request(to: Name, Request) | reply(from: Name, Reply)
 
+// The end of a message that isn't the coordinator.
+pub fn Message.system(self) -> Name {
+  match self {
+    :request(name, _) | :reply(name, _) => name
+  }
+}
+
 pub type Record = initiation | prepared | decision(Outcome) | end
 
 // A forced write is on disk before the node does anything else. A lazy one waits in a buffer until

@@ -2,7 +2,9 @@
 // was sent may arrive at any later time, any number of times, or never.
 import ./coordinator { Coordinator }
 import ./participant { Participant }
-import ./protocol { Effects, Message, Name, Outcome, Role }
+import ./protocol { Effects, Message, Name, Outcome, Reply, Request, Role, must_acknowledge }
+
+part safety
 
 pub type Node = coordinator | system(Name)
 
@@ -17,16 +19,55 @@ pub type Transaction {
   // The true outcome, as an observer knows it. No node can read this.
   pub readonly outcome: Outcome? = none,
 }
+  // Every step keeps these true. safety.stet defines them, and derives the rules from them.
+  claim coordinator_is_sound(@coordinator, @outcome)
+  claim every message in @sent { @participants.has(message.system()) }
+  claim every name in @coordinator.awaited { @participants.has(name) }
+  claim every name, _ in @coordinator.members { @participants.has(name) }
+  claim every name: Name {
+    if is_named(@coordinator.log.initiation, name) or is_named(@coordinator.log.commit, name) {
+      @participants.has(name)
+    }
+  }
+  claim every name, system in @participants { system.name == name }
+  claim every _, system in @participants { system_is_sound(system, @sent, @outcome) }
+  claim every _, system in @participants { is_looked_after(system, @coordinator, @sent, @outcome) }
 
 // Every member starts with its work done in memory. Those in `refusers` will vote no.
 pub fn Transaction.begin(members: Map<Name, Role>, refusers: Set<Name>) -> (Transaction, Effects) {
+  claim result.0.outcome is none
+  claim every message in result.1.messages { result.0.sent.has(message) }
+  claim every name, role in members {
+    result.0.participants.get(name) is some(system)
+      and system.role == role
+      and system.refuses == refusers.has(name)
+  }
+
   (coordinator, effects) = Coordinator.begin(members)
+  sent = Set.of(effects.messages)
+  prove every message: Message {
+    if sent.has(message) { message is :request(_, :prepare) }
+  }
+
+  (Transaction { coordinator, participants: enlist(members, refusers), sent }, effects)
+}
+
+fn enlist(members: Map<Name, Role>, refusers: Set<Name>) -> Map<Name, Participant> {
+  claim every name: Name { result.has(name) == members.has(name) }
+  claim every name, system in result {
+    system.name == name
+      and members.get(name) == system.role
+      and system.refuses == refusers.has(name)
+      and system.stage == :working
+      and system.applied is none
+  }
+
   var participants = Map<Name, Participant>()
   for name, role in members {
     participants[name] = Participant(name, role, refusers.has(name))
   }
 
-  (Transaction { coordinator, participants, sent: Set.of(effects.messages) }, effects)
+  participants
 }
 
 pub fn Transaction.allows(self, event: Event) -> Bool {
@@ -40,40 +81,75 @@ pub fn Transaction.allows(self, event: Event) -> Bool {
 pub fn Transaction.step(edit self, event: Event) -> Effects {
   require @allows(event)
 
-  was_voting = @coordinator.stage == :voting
-  effects = match event {
-    :deliver(:reply(name, reply)) => @coordinator.receive(name, reply)
-    :deliver(:request(name, request)) => @participants[name].receive(request)
-    :local(:coordinator, incident) => befall_coordinator(edit @coordinator, incident)
-    :local(:system(name), incident) => befall_participant(edit @participants[name], incident)
+  // Rule 1: an outcome never changes.
+  claim old @outcome is none or @outcome == old @outcome
+
+  // `sent` is exactly what the nodes have sent, and the systems stay as they began.
+  claim every message: Message {
+    @sent.has(message) == ((old @sent).has(message) or result.messages.has(message))
   }
 
-  // A vote that ends with no decision was ended by a crash, and can never commit.
-  if was_voting and @coordinator.stage != :voting { @outcome = effects.outcome else :abort }
+  claim every name, was in old @participants {
+    @participants.get(name) is some(system)
+      and system.role == was.role
+      and system.refuses == was.refuses
+  }
+
+  match event {
+    :deliver(:reply(name, reply)) => @deliver_reply(name, reply)
+    :deliver(:request(name, request)) => @deliver_request(name, request)
+    :local(:coordinator, incident) => @at_coordinator(incident)
+    :local(:system(name), incident) => @at_participant(name, incident)
+  }
+}
+
+fn Transaction.deliver_reply(edit self, name: Name, reply: Reply) -> Effects {
+  proved require @sent.has(:reply(name, reply))
+
+  effects = @coordinator.receive(name, reply)
+  @outcome = effects.outcome else @outcome
   @sent.extend(effects.messages)
   effects
 }
 
-fn befall_coordinator(edit coordinator: Coordinator, incident: Incident) -> Effects {
-  match incident {
-    :time_out => return coordinator.time_out()
-    :recover => return coordinator.recover()
-    :flush => coordinator.flush()
-    :crash => coordinator.crash()
-  }
+fn Transaction.deliver_request(edit self, name: Name, request: Request) -> Effects {
+  proved require @sent.has(:request(name, request))
 
-  Effects {}
+  effects = @participants[name].receive(request)
+  @sent.extend(effects.messages)
+  effects
 }
 
-fn befall_participant(edit participant: Participant, incident: Incident) -> Effects {
+fn Transaction.at_coordinator(edit self, incident: Incident) -> Effects {
+  var effects = Effects {}
   match incident {
-    :time_out => return participant.time_out()
-    :recover => if participant.stage == :in_doubt { return participant.time_out() }
+    :time_out => effects = @coordinator.time_out()
+    :recover => effects = @coordinator.recover()
+    :flush => @coordinator.flush()
+    :crash => {
+      @coordinator.crash()
+      if @outcome is none { @outcome = :abort }  // The votes are lost, so it can never commit.
+    }
+  }
+
+  @outcome = effects.outcome else @outcome
+  @sent.extend(effects.messages)
+  effects
+}
+
+fn Transaction.at_participant(edit self, name: Name, incident: Incident) -> Effects {
+  proved require @participants.has(name)
+
+  edit participant = @participants[name]
+  var effects = Effects {}
+  match incident {
+    :time_out | :recover => effects = participant.time_out()
     :flush => participant.flush()
     :crash => participant.crash()
   }
 
-  Effects {}
+  @sent.extend(effects.messages)
+  effects
 }
 
 pub fn Transaction.nodes(self) -> List<Node> {

@@ -47,6 +47,15 @@ pub fn Message.system(self) -> Name {
 
 pub type Record = initiation | prepared | decision(Outcome) | end
 
+pub fn Record.name(self) -> Text {
+  match self {
+    :initiation => "initiation"
+    :prepared => "prepared"
+    :decision(outcome) => outcome.name
+    :end => "end"
+  }
+}
+
 // A forced write is on disk before the node does anything else. A lazy one waits in a buffer until
 // the next flush, and a crash loses it.
 pub type Write = forced(Record) | lazy(Record)

@@ -8,6 +8,10 @@ part safety
 
 pub type Node = coordinator | system(Name)
 
+pub fn Node.name(self) -> Text {
+  if self is :system(name) { name } else { "coordinator" }
+}
+
 // Everything that can happen to a transaction.
 pub type Event = deliver(Message) | local(Node, Incident)
 pub type Incident = time_out | flush | crash | recover

@@ -1,0 +1,60 @@
+// Works out which of a transaction's records are still on disk, and why.
+import ./coordinator { Coordinator }
+import ./participant { Participant }
+import ./protocol { Name, Outcome, Record }
+import ./transaction { Node, Transaction }
+
+pub type Reason =
+  | awaits_votes(List<Name>)
+  | awaits_acknowledgments(Outcome, List<Name>)
+  | awaits_recovery
+  | awaits_end_flush
+  | in_doubt
+  | awaits_outcome_flush
+
+pub data Kept { node: Node, record: Record, reason: Reason }
+
+pub fn kept_records(transaction: Transaction) -> List<Kept> {
+  kept_by_coordinator(transaction.coordinator)
+    + transaction.participants.filter_map((_, system) => kept_by_system(system))
+}
+
+fn kept_by_coordinator(coordinator: Coordinator) -> List<Kept> {
+  var records = List<Record>()
+  if coordinator.log.initiation is not none { records.push(:initiation) }
+  if coordinator.log.commit is not none { records.push(:decision(:commit)) }
+
+  awaited = coordinator.awaited.keys().sorted()
+  reason: Reason = match coordinator.stage {
+    :voting => :awaits_votes(awaited)
+    :completing(outcome) => :awaits_acknowledgments(outcome, awaited)
+    :crashed => :awaits_recovery
+    :forgotten => :awaits_end_flush
+  }
+
+  records.map(record => Kept { node: :coordinator, record, reason })
+}
+
+fn kept_by_system(system: Participant) -> Kept? {
+  reason: Reason = match system.stage {
+    :in_doubt => :in_doubt
+    :unflushed => :awaits_outcome_flush
+    :working | :forgotten => return none
+  }
+
+  Kept { node: :system(system.name), record: :prepared, reason }
+}
+
+pub fn Reason.explain(self) -> Text {
+  match self {
+    :awaits_votes(names) => "no vote yet from {names.join(", ")}, and a crash now has to abort"
+    :awaits_acknowledgments(outcome, names) => {
+      presumed = if outcome == :commit { "abort" } else { "commit" }
+      "{outcome.name} not acknowledged by {names.join(", ")}, who would presume {presumed}"
+    }
+    :awaits_recovery => "the coordinator crashed, and needs it to finish the change"
+    :awaits_end_flush => "nobody is awaited, but the end record isn't flushed yet"
+    :in_doubt => "it promised to commit if told, and doesn't know the outcome"
+    :awaits_outcome_flush => "it knows the outcome, but that record isn't flushed yet"
+  }
+}

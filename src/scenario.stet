@@ -1,10 +1,15 @@
 // Reads the file that describes a bureau's systems and its changes.
 import ./protocol { Name, Role }
+import ./transaction { Node }
 
 // An employee change, which is committed as one transaction.
 pub data Change { members: Map<Name, Role>, refusers: Set<Name> = Set() }
 
 pub data Scenario { systems: Map<Name, Role> = Map(), changes: Map<Text, Change> = Map() }
+
+pub fn Scenario.nodes(self) -> List<Node> {
+  [Node.coordinator] + @systems.map((name, _) => Node.system(name))
+}
 
 pub data InvalidLine { number: Int, message: Text }
 

@@ -7,15 +7,27 @@ import ./transaction { Event, Node, Transaction }
 
 const latency: Ticks = 1
 const flush_delay: Ticks = 5
+const downtime: Ticks = 25
 const coordinator_patience: Ticks = 10
 
 // This is longer, so that a system doesn't ask before the vote is over.
 const system_patience: Ticks = 15
 
-// The changes begin this many ticks apart.
-pub data Conditions { gap: u32 = 20 }
+pub data Crash { node: Node, after_step: Size, is_permanent: Bool = false }
 
-pub type Action = begin | send(Message) | receive(Message) | time_out | flush
+pub data Conditions {
+  gap: u32 = 20,  // The changes begin this many ticks apart.
+  crashes: List<Crash> = [],
+}
+
+pub type Action =
+  | begin
+  | send(Message)
+  | receive(Message)
+  | miss(Message)  // It arrived while the node was down.
+  | time_out
+  | flush
+  | recover
 
 // One thing that one node did. Each message is sent in a step of its own, after the step whose
 // effects list it.
@@ -26,24 +38,39 @@ pub data Step {
   change: Text,
   action: Action,
   effects: Effects,
+  crashes: List<Crash>,  // Those that came right after it.
 }
 
 // Something that a node is due to do about a change.
-data Task { node: Node, change: Text, action: Action }
+data Task { node: Node, change: Text, action: Action, crash_count: Int }
+
+data Machine {
+  up_from: Ticks? = 0,  // This is none once it's down for good.
+  crash_count: Int = 0,
+  open: List<Text> = [],  // The changes that a crash could still affect.
+}
 
 pub type Simulator {
   pub readonly scenario: Scenario,
   pub readonly transactions: Map<Text, Transaction> = Map(),  // The changes that have begun.
   pub readonly step_count: Int = 0,
   agenda: Agenda<Task>,
+  machines: Map<Node, Machine>,
+  crashes: Map<Int, List<Crash>> = Map(),  // By the step that they follow.
 }
 
 pub fn Simulator.new(scenario: Scenario, conditions: Conditions) -> Simulator {
-  var simulator = Simulator { scenario, agenda: Agenda.new() }
+  machines = Map.of(scenario.nodes(), node => (node, Machine {}))
+  var simulator = Simulator { scenario, agenda: Agenda.new(), machines }
   for index, change in scenario.changes.keys() {
     simulator.schedule(index * conditions.gap, :coordinator, change, :begin)
   }
 
+  for crash in conditions.crashes {
+    simulator.crashes.get_or_insert(crash.after_step, []).push(crash)
+  }
+
+  _ = simulator.crash_as_planned()
   simulator
 }
 
@@ -63,7 +90,8 @@ pub fn Simulator.advance(edit self) -> Step? {
 
 // Returns none if there turns out to be nothing to do.
 fn Simulator.perform(edit self, take task: Task) -> Step? {
-  Task { node, change, action } = take task
+  action = try @admit(task)
+  Task { node, change, .. } = take task
   effects = match action {
     :begin => @begin(change)
     :send(message) => {
@@ -71,6 +99,11 @@ fn Simulator.perform(edit self, take task: Task) -> Step? {
       Effects {}
     }
     :receive(message) => @apply(change, :deliver(message))
+    :miss(_) => Effects {}
+    :recover => {
+      @set_timer(node, change)
+      @apply(change, :local(node, :recover))
+    }
     :time_out => {
       if not @is_waiting(node, change) { return none }
       @set_timer(node, change)
@@ -82,14 +115,69 @@ fn Simulator.perform(edit self, take task: Task) -> Step? {
   for message in effects.messages { @schedule(0, node, change, :send(message)) }
   if effects.writes.any(write => write is :lazy(_)) { @schedule(flush_delay, node, change, :flush) }
   @step_count += 1
-  Step { number: @step_count, time: @agenda.now, node, change, action, effects }
+  crashes = @crash_as_planned()
+  Step { number: @step_count, time: @agenda.now, node, change, action, effects, crashes }
 }
+
+// Says what becomes of a task, given its node's crashes. A crash loses the node's timers, flushes
+// and unsent messages, but not what comes from outside. A change waits for the coordinator.
+fn Simulator.admit(edit self, task: Task) -> Action? {
+  is_up = @is_up(task.node)
+  match task.action {
+    :receive(message) => if is_up { task.action } else { :miss(message) }
+    :begin if is_up => :begin
+    :begin => {
+      restart = try @machines[task.node].up_from
+      @schedule(restart - @agenda.now, task.node, task.change, :begin)
+      none
+    }
+    else => if task.crash_count == @machines[task.node].crash_count { task.action } else { none }
+  }
+}
+
+fn Simulator.crash_as_planned(edit self) -> List<Crash> {
+  due = @crashes.swap_remove(@step_count) else return []
+  for crash in due { @crash(crash.node, crash.is_permanent) }
+  due
+}
+
+// Crashing a node that's already down keeps it down for longer.
+fn Simulator.crash(edit self, node: Node, is_permanent: Bool) {
+  if @is_dead(node) { return }
+  @machines[node].crash_count += 1
+  @machines[node].up_from = if is_permanent { none } else { @agenda.now + downtime }
+  for change in replace(edit @machines[node].open, []) {
+    _ = @apply(change, :local(node, :crash))
+    if @transactions[change].has_record(node) {
+      @machines[node].open.push(change)
+      if not is_permanent { @schedule(downtime, node, change, :recover) }
+    } else {
+      // With no record to read, recovery takes no step: the change is simply forgotten.
+      _ = @apply(change, :local(node, :recover))
+    }
+  }
+}
+
+pub fn Simulator.is_up(self, node: Node) -> Bool {
+  @machines[node].up_from is some(time) and time <= @agenda.now
+}
+
+pub fn Simulator.is_dead(self, node: Node) -> Bool { @machines[node].up_from is none }
 
 fn Simulator.begin(edit self, name: Text) -> Effects {
   change = @scenario.changes[name]
   (transaction, effects) = Transaction.begin(change.members, change.refusers)
-  for node in transaction.nodes() { @set_timer(node, name) }
+  nodes = transaction.nodes()
   @transactions[name] = transaction
+  for node in nodes {
+    if @is_up(node) {
+      @machines[node].open.push(name)
+      @set_timer(node, name)
+    } else {
+      _ = @apply(name, :local(node, :crash))  // It never got its part of the work.
+    }
+  }
+
   effects
 }
 
@@ -97,11 +185,20 @@ fn Simulator.apply(edit self, change: Text, event: Event) -> Effects {
   @transactions[change].step(event)
 }
 
+// Real nodes would retry a dead peer forever. Those retries are left out, so that a run ends.
 fn Simulator.is_waiting(self, node: Node, change: Text) -> Bool {
   transaction = @transactions[change]
   match node {
-    :coordinator => transaction.coordinator.stage is :voting | :completing(_)
-    :system(name) => transaction.participants[name].stage is :working | :in_doubt
+    :coordinator => match transaction.coordinator.stage {
+      :voting => true
+      :completing(_) => transaction.coordinator.awaited.any(name => not @is_dead(:system(name)))
+      :crashed | :forgotten => false
+    }
+    :system(name) => match transaction.participants[name].stage {
+      :working => true
+      :in_doubt => not @is_dead(:coordinator)
+      :unflushed | :forgotten => false
+    }
   }
 }
 
@@ -111,7 +208,7 @@ fn Simulator.set_timer(edit self, node: Node, change: Text) {
 }
 
 fn Simulator.schedule(edit self, delay: Ticks, node: Node, change: Text, action: Action) {
-  @agenda.add(delay, Task { node, change, action })
+  @agenda.add(delay, Task { node, change, action, crash_count: @machines[node].crash_count })
 }
 
 fn recipient(message: Message) -> Node {

@@ -1,3 +1,5 @@
+import ./protocol { Outcome }
+import ./retention
 import ./samples { one_change, payroll }
 
 fn finished(scenario: Scenario, conditions: Conditions = Conditions {}) -> (Simulator, List<Step>) {
@@ -32,4 +34,101 @@ test "changes end the same way whether or not they overlap" (gap: u32) {
     expect transaction.outcome == if name == "retire-di" { :abort } else { :commit }
     expect not transaction.nodes().any(node => transaction.has_record(node))
   }
+}
+
+// A model of one node's log for one change, built only from the writes that the steps report.
+data ModelLog { disk: List<Text> = [], buffer: List<Text> = [] }
+
+fn ModelLog.kept(self, node: Node) -> List<Text> {
+  is_over = if node == :coordinator { @disk.has("end") } else { @disk.size > 1 }
+  if is_over { [] } else { @disk }
+}
+
+// Checks the rules in NOTES.md on a whole run, from what an outsider sees of its steps.
+fn audit(scenario: Scenario, conditions: Conditions) {
+  var simulator = Simulator(scenario, conditions), logs = Map<(Text, Node), ModelLog>()
+  var outcomes = Map<Text, Outcome>(), received = Set<(Text, Message)>()
+  while simulator.advance() is some(step) {
+    members = scenario.changes[step.change].members
+    if step.action is :receive(message) { received.add((step.change, message)) }
+    if step.action is :send(:request(to, request)) {
+      expect members[to] != :read_only or request == :prepare
+    }
+
+    if step.effects.outcome is some(outcome) {
+      expect outcomes.get_or_insert(step.change, outcome) == outcome
+      expect outcome == :abort
+        or members.all((name, _) => received.has((step.change, :reply(name, :yes))))
+    }
+
+    if step.effects.writes.has(:lazy(:end)) {
+      misled: protocol.Role = if outcomes.get(step.change) == :commit {
+        :presumes_abort
+      } else {
+        :presumes_commit
+      }
+
+      for name, role in members {
+        expect role != misled or received.has((step.change, :reply(name, :acknowledgment)))
+      }
+    }
+
+    edit log = logs.get_or_insert((step.change, step.node), ModelLog {})
+    if step.action == :flush { log.disk += replace(edit log.buffer, []) }
+    for write in step.effects.writes {
+      match write {
+        :forced(record) => log.disk.push(record.name())
+        :lazy(record) => log.buffer.push(record.name())
+      }
+    }
+
+    for crash in step.crashes {
+      for change, _ in scenario.changes {
+        if edit logs.get((change, crash.node)) is some(lost) { lost.buffer.clear() }
+      }
+    }
+
+    transaction = simulator.transactions[step.change]
+    listed = retention.kept_records(transaction)
+    for node in transaction.nodes() {
+      expect listed.filter(kept => kept.node == node).map(kept => kept.record.name())
+        == (logs.get((step.change, node)) else ModelLog {}).kept(node)
+    }
+  }
+
+  if conditions.crashes.any(crash => crash.is_permanent) { return }
+  expect simulator.transactions.size == scenario.changes.size
+  for _, transaction in simulator.transactions {
+    expect transaction.outcome is not none and retention.kept_records(transaction) == []
+    for _, system in transaction.participants {
+      expect system.role == :read_only or system.applied == transaction.outcome
+    }
+  }
+}
+
+type NodeIndex = Int where 0 <= it < 5
+type EarlyStep = Int where 0 <= it <= 100
+
+fn payroll_crashes(drawn: [(NodeIndex, EarlyStep)], is_permanent: Bool = false) -> List<Crash> {
+  nodes = scenario.parse(payroll).nodes()
+  drawn.map(((index, after_step)) => Crash { node: nodes[index], after_step, is_permanent })
+}
+
+test "the rules hold through any crashes" (drawn: List<(NodeIndex, EarlyStep)>, gap: u8) {
+  audit(scenario.parse(payroll), Conditions { gap, crashes: payroll_crashes(drawn) })
+}
+
+test "a run ends even if nodes never come back" (
+  drawn: List<(NodeIndex, EarlyStep)>,
+  killed: (NodeIndex, EarlyStep),
+  gap: u8,
+) {
+  crashes = payroll_crashes(drawn) + payroll_crashes([killed], is_permanent: true)
+  audit(scenario.parse(payroll), Conditions { gap, crashes })
+}
+
+test "a change waits for a crashed coordinator, but aborts without a crashed system" {
+  (node, outcome) = each((Node.coordinator, Outcome.commit), (Node.system("r"), Outcome.abort))
+  simulator = finished(one_change(), Conditions { crashes: [Crash { node, after_step: 0 }] }).0
+  expect simulator.transactions["x"].outcome == outcome
 }

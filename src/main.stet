@@ -4,19 +4,29 @@ import io
 import system
 import ./report { Tally }
 import ./scenario { Scenario }
-import ./simulator { Conditions, Simulator }
+import ./simulator { Conditions, Crash, Simulator }
+import ./trace
 
 // Simulates two-phase commit across systems that presume abort, presume commit or only read.
 type Command =
   | run(scenario: cli.File, RunOptions)  // run a scenario, and report what's left
 
 data RunOptions {
-  stop: Size?,    // report after this many steps
-  gap: u32 = 20,  // ticks between the starts of two changes
+  trace: Bool,        // print every step
+  crash: List<Text>,  // crash a node after a step, and restart it later
+  kill: List<Text>,   // crash a node after a step, for good
+  stop: Size?,        // report after this many steps
+  gap: u32 = 20,      // ticks between the starts of two changes
 }
 
 Command is cli.Cli
-RunOptions is cli.Cli { stop as "--stop STEP", gap as "--gap TICKS" }
+
+RunOptions is cli.Cli {
+  crash as "--crash NODE@STEP",
+  kill as "--kill NODE@STEP",
+  stop as "--stop STEP",
+  gap as "--gap TICKS"
+}
 
 type InvalidInput { message: Text }
 
@@ -44,10 +54,30 @@ fn load(file: cli.File) -> Scenario {
 }
 
 fn run(scenario: Scenario, options: RunOptions) -> Text {
-  var simulator = Simulator(scenario, Conditions { gap: options.gap }), tally = Tally()
+  var simulator = Simulator(scenario, read_conditions(scenario, options)), tally = Tally()
+  if options.trace { Console.print(trace.heading) }
   while simulator.step_count != options.stop and simulator.advance() is some(step) {
     tally.add(step)
+    if options.trace { Console.print(trace.narrate(step).join("\n")) }
   }
 
+  if options.trace { Console.print("") }
   report.summarize(simulator, tally)
+}
+
+fn read_conditions(scenario: Scenario, options: RunOptions) -> Conditions {
+  crashes = options.crash.map(text => read_crash(scenario, text, is_permanent: false))
+    + options.kill.map(text => read_crash(scenario, text, is_permanent: true))
+  Conditions { gap: options.gap, crashes }
+}
+
+fn read_crash(scenario: Scenario, text: Str, is_permanent: Bool) -> Crash {
+  (name, digits) = text.cut_last('@')
+  if digits?.to_int() is some(number) and Size.of(number) is some(after_step) {
+    node = scenario.nodes().first_where(node => node.name() == name)
+      else fail InvalidInput { message: "no node is called {name}" }
+    return Crash { node, after_step, is_permanent }
+  }
+
+  fail InvalidInput { message: "expected NODE@STEP, as in coordinator@12, and not {text}" }
 }

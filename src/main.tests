@@ -10,7 +10,12 @@ const bureau = """
   """
 
 fn with_tool(scene: fn()) {
-  files = [("bureau", bureau), ("empty", ""), ("broken", "\nchange hire a")]
+  files = [
+    ("bureau", bureau),
+    ("single", "system c presumes-commit\nchange x c"),
+    ("empty", ""),
+    ("broken", "\nchange hire a"),
+  ]
   scenarios.run(main, autostart: false, files: files.map(x => (x.0, x.1.bytes)), scene)
 }
 
@@ -71,9 +76,48 @@ test "an empty scenario runs" with scenarios {
 test "bad input exits with 2, and says what's wrong" with scenarios {
   (arguments, message) = each(
     ("run missing", "missing: no such file or folder"),
+    ("run bureau --crash b@1", "no node is called b"),
+    ("run bureau --kill a", "expected NODE@STEP, as in coordinator@12, and not a"),
+    ("run bureau --crash a@-1", "expected NODE@STEP, as in coordinator@12, and not a@-1"),
     ("run broken", "broken:2: no system above is called a"),
   )
   with_tool(() => {
     expect run_command(arguments) == CommandResult { exit_code: 2, stderr: "commits: {message}\n" }
+  })
+}
+
+test "a system that loses its commit asks, and presumes the true outcome" with scenarios {
+  expected = """
+    STEP  TICK  CHANGE: EVENT
+       1     0  x: coordinator begins, forces [initiation]
+       2     0  x: coordinator sends prepare to c
+       3     1  x: c receives prepare, forces [prepared]
+       4     1  x: c sends yes
+       5     2  x: coordinator receives yes from c, decides commit, forces [commit], buffers [end]
+       6     2  x: coordinator sends commit to c
+       7     3  x: c receives commit, applies commit, buffers [commit]
+                *** c crashes ***
+       8     7  x: coordinator flushes its log and discards the records
+       9    28  x: c recovers from its log
+      10    28  x: c sends inquiry
+      11    29  x: coordinator receives inquiry from c
+      12    29  x: coordinator sends no-record to c
+      13    30  x: c receives no-record, presumes commit, buffers [commit]
+      14    35  x: c flushes its log and discards the records
+    """
+  with_tool(() => {
+    expect run_command("run single --trace --crash c@7").stdout.cut_text("\n\n").0 == expected
+  })
+}
+
+test "a dead system holds up a commit record only if it would presume abort" with scenarios {
+  with_tool(() => {
+    expect run_command("run bureau --kill a@13").stdout
+      .contains("coordinator  commit      commit not acknowledged by a, who would presume abort")
+    output = run_command("run bureau --kill c@13").stdout
+    expect output.contains("c (down for good)")
+    expect output.ends_with(
+      "REASON\n  hire    c     prepared  it promised to commit if told, and doesn't know the outcome\n"
+    )
   })
 }

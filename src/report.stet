@@ -73,7 +73,15 @@ fn disk_writes(simulator: Simulator, tally: Tally) -> Text {
   var rows = List<List<Text>>()
   for node in simulator.scenario.nodes() {
     counts = tally.writes.get(node) else WriteCounts {}
-    rows.push([node.name(), "{counts.forced}", "{counts.lazy}"])
+    state = if simulator.is_up(node) {
+      ""
+    } else if simulator.is_dead(node) {
+      " (down for good)"
+    } else {
+      " (down)"
+    }
+
+    rows.push(["{node.name()}{state}", "{counts.forced}", "{counts.lazy}"])
   }
 
   tabulate(["NODE", "FORCED", "LAZY"], rows)

@@ -41,6 +41,11 @@ pub data Step {
   crashes: List<Crash>,  // Those that came right after it.
 }
 
+// Whether a system learned an outcome from the coordinator's having forgotten it.
+pub fn Step.is_presumption(self) -> Bool {
+  @action is :receive(:request(_, :no_record)) and @effects.outcome is not none
+}
+
 // Something that a node is due to do about a change.
 data Task { node: Node, change: Text, action: Action, crash_count: Int }
 

@@ -1,0 +1,65 @@
+// Puts a step into words.
+import ./protocol { Message, Request }
+import ./simulator { Action, Step }
+
+pub const heading = "STEP  TICK  CHANGE: EVENT"
+
+// Returns a line for the step, and one for each crash that follows it.
+pub fn narrate(step: Step) -> List<Text> {
+  var phrases: List<Text> = [describe(step.action)]
+  if step.effects.outcome is some(outcome) {
+    verb = if step.node == :coordinator {
+      "decides"
+    } else if step.is_presumption() {
+      "presumes"
+    } else {
+      "applies"
+    }
+
+    phrases.push("{verb} {outcome.name}")
+  }
+
+  for write in step.effects.writes {
+    phrases.push(match write {
+      :forced(record) => "forces [{record.name()}]"
+      :lazy(record) => "buffers [{record.name()}]"
+    })
+  }
+
+  position = "{"{step.number}".pad_start(4)}  {"{step.time}".pad_start(4)}"
+  var lines: List<Text> = ["{position}  {step.change}: {step.node.name()} {phrases.join(", ")}"]
+  for crash in step.crashes {
+    fate = if crash.is_permanent { "crashes for good" } else { "crashes" }
+    lines.push("{" ".repeat(position.size)}  *** {crash.node.name()} {fate} ***")
+  }
+
+  lines
+}
+
+fn describe(action: Action) -> Text {
+  match action {
+    :begin => "begins"
+    :send(:request(to, request)) => "sends {request_word(request)} to {to}"
+    :send(:reply(_, reply)) => "sends {reply.name}"
+    :receive(message) => "receives {incoming(message)}"
+    :miss(message) => "is down and misses {incoming(message)}"
+    :time_out => "times out"
+    :flush => "flushes its log and discards the records"
+    :recover => "recovers from its log"
+  }
+}
+
+fn incoming(message: Message) -> Text {
+  match message {
+    :request(_, request) => request_word(request)
+    :reply(from, reply) => "{reply.name} from {from}"
+  }
+}
+
+fn request_word(request: Request) -> Text {
+  match request {
+    :prepare => "prepare"
+    :decision(outcome) => outcome.name
+    :no_record => "no-record"
+  }
+}

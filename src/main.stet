@@ -2,6 +2,7 @@
 import cli
 import io
 import system
+import ./network { Faults, LossPercent, Percent }
 import ./report { Tally }
 import ./scenario { Scenario }
 import ./simulator { Conditions, Crash, Simulator }
@@ -12,11 +13,16 @@ type Command =
   | run(scenario: cli.File, RunOptions)  // run a scenario, and report what's left
 
 data RunOptions {
-  trace: Bool,        // print every step
-  crash: List<Text>,  // crash a node after a step, and restart it later
-  kill: List<Text>,   // crash a node after a step, for good
-  stop: Size?,        // report after this many steps
-  gap: u32 = 20,      // ticks between the starts of two changes
+  trace: Bool,              // print every step
+  crash: List<Text>,        // crash a node after a step, and restart it later
+  kill: List<Text>,         // crash a node after a step, for good
+  stop: Size?,              // report after this many steps
+  gap: u32 = 20,            // ticks between the starts of two changes
+  lose: LossPercent = 0,    // chance that a message is lost
+  delay: Percent = 0,       // chance that a message is late
+  duplicate: Percent = 0,   // chance that a message arrives twice
+  crash_rate: Percent = 0,  // chance that some node crashes after a step
+  seed: u64 = 1,            // the same seed gives the same run
 }
 
 Command is cli.Cli
@@ -25,7 +31,11 @@ RunOptions is cli.Cli {
   crash as "--crash NODE@STEP",
   kill as "--kill NODE@STEP",
   stop as "--stop STEP",
-  gap as "--gap TICKS"
+  gap as "--gap TICKS",
+  lose as "--lose PERCENT",
+  delay as "--delay PERCENT",
+  duplicate as "--duplicate PERCENT",
+  crash_rate as "--crash-rate PERCENT"
 }
 
 type InvalidInput { message: Text }
@@ -68,7 +78,10 @@ fn run(scenario: Scenario, options: RunOptions) -> Text {
 fn read_conditions(scenario: Scenario, options: RunOptions) -> Conditions {
   crashes = options.crash.map(text => read_crash(scenario, text, is_permanent: false))
     + options.kill.map(text => read_crash(scenario, text, is_permanent: true))
-  Conditions { gap: options.gap, crashes }
+  faults = Faults { lose: options.lose, delay: options.delay, duplicate: options.duplicate }
+  chosen = Conditions { gap: options.gap, crashes, faults, seed: options.seed }
+  drawn = simulator.random_crashes(scenario, chosen, options.crash_rate)
+  Conditions { ..chosen, crashes: crashes + drawn }
 }
 
 fn read_crash(scenario: Scenario, text: Str, is_permanent: Bool) -> Crash {

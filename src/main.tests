@@ -121,3 +121,17 @@ test "a dead system holds up a commit record only if it would presume abort" wit
     )
   })
 }
+
+test "each kind of random fault changes the run, and a seed repeats it" with scenarios {
+  arguments = "run bureau --trace --{each("lose", "delay", "duplicate", "crash-rate")} 40"
+  with_tool(() => {
+    first = run_command(arguments)
+    expect first.stdout.ends_with("Records kept\n  none\n")
+    expect run_command(arguments) == first
+    expect run_command("{arguments} --seed 2") != first
+  })
+}
+
+test "a network that loses everything is refused" with scenarios {
+  with_tool(() => { expect run_command("run bureau --lose 100").exit_code == 2 })
+}

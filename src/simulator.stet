@@ -1,11 +1,12 @@
 // Runs a scenario one step at a time. It only chooses which event comes next: what a node does
 // about an event is up to `Transaction.step`.
+import random
 import ./agenda { Agenda, Ticks }
+import ./network { Faults, Network }
 import ./protocol { Effects, Message }
 import ./scenario { Scenario }
 import ./transaction { Event, Node, Transaction }
 
-const latency: Ticks = 1
 const flush_delay: Ticks = 5
 const downtime: Ticks = 25
 const coordinator_patience: Ticks = 10
@@ -18,6 +19,28 @@ pub data Crash { node: Node, after_step: Size, is_permanent: Bool = false }
 pub data Conditions {
   gap: u32 = 20,  // The changes begin this many ticks apart.
   crashes: List<Crash> = [],
+  faults: Faults = Faults {},
+  seed: u64 = 1,
+}
+
+// Draws crashes for the steps that the run would take without them. If they were drawn as it went,
+// each recovery could bring on more, and the run might never end.
+pub fn random_crashes(
+  scenario: Scenario,
+  conditions: Conditions,
+  chance: network.Percent,
+) -> List<Crash> {
+  if chance == 0 { return [] }
+  nodes = scenario.nodes()
+  var rehearsal = Simulator(scenario, conditions), crashes = List<Crash>()
+  var rng = random.new(~conditions.seed)  // The network draws from the seed itself.
+  rehearsal.run(step => {
+    if rng.below(100) < chance {
+      crashes.push(Crash { node: nodes[rng.below(nodes.size)], after_step: step.number })
+    }
+  })
+
+  crashes
 }
 
 pub type Action =
@@ -38,7 +61,8 @@ pub data Step {
   change: Text,
   action: Action,
   effects: Effects,
-  crashes: List<Crash>,  // Those that came right after it.
+  arrivals: List<Ticks>,  // For a send, how long each copy of the message takes.
+  crashes: List<Crash>,   // Those that came right after it.
 }
 
 // Whether a system learned an outcome from the coordinator's having forgotten it.
@@ -60,13 +84,15 @@ pub type Simulator {
   pub readonly transactions: Map<Text, Transaction> = Map(),  // The changes that have begun.
   pub readonly step_count: Int = 0,
   agenda: Agenda<Task>,
+  network: Network,
   machines: Map<Node, Machine>,
   crashes: Map<Int, List<Crash>> = Map(),  // By the step that they follow.
 }
 
 pub fn Simulator.new(scenario: Scenario, conditions: Conditions) -> Simulator {
   machines = Map.of(scenario.nodes(), node => (node, Machine {}))
-  var simulator = Simulator { scenario, agenda: Agenda.new(), machines }
+  network = Network(conditions.faults, conditions.seed)
+  var simulator = Simulator { scenario, agenda: Agenda.new(), network, machines }
   for index, change in scenario.changes.keys() {
     simulator.schedule(index * conditions.gap, :coordinator, change, :begin)
   }
@@ -97,10 +123,15 @@ pub fn Simulator.advance(edit self) -> Step? {
 fn Simulator.perform(edit self, take task: Task) -> Step? {
   action = try @admit(task)
   Task { node, change, .. } = take task
+  var arrivals = List<Ticks>()
   effects = match action {
     :begin => @begin(change)
     :send(message) => {
-      @schedule(latency, recipient(message), change, :receive(message))
+      arrivals = @network.transmit()
+      for delay in arrivals {
+        @schedule(delay, recipient(message), change, :receive(message))
+      }
+
       Effects {}
     }
     :receive(message) => @apply(change, :deliver(message))
@@ -121,7 +152,7 @@ fn Simulator.perform(edit self, take task: Task) -> Step? {
   if effects.writes.any(write => write is :lazy(_)) { @schedule(flush_delay, node, change, :flush) }
   @step_count += 1
   crashes = @crash_as_planned()
-  Step { number: @step_count, time: @agenda.now, node, change, action, effects, crashes }
+  Step { number: @step_count, time: @agenda.now, node, change, action, effects, arrivals, crashes }
 }
 
 // Says what becomes of a task, given its node's crashes. A crash loses the node's timers, flushes

@@ -132,3 +132,23 @@ test "a change waits for a crashed coordinator, but aborts without a crashed sys
   simulator = finished(one_change(), Conditions { crashes: [Crash { node, after_step: 0 }] }).0
   expect simulator.transactions["x"].outcome == outcome
 }
+
+// Heavier losses only make a run longer. test/run.sh tries the heaviest.
+type Chance = Int where 0 <= it <= 60
+
+test "the rules hold as overlapping changes meet a bad network and crashes" (
+  lose: Chance,
+  delay: network.Percent,
+  duplicate: network.Percent,
+  crash_rate: network.Percent,
+  gap: u8,
+  seed: u64,
+) {
+  set_time_limit(120s)
+  bureau = scenario.parse(payroll)
+  conditions = Conditions { gap, faults: Faults { lose, delay, duplicate }, seed }
+  audit(bureau, Conditions {
+    ..conditions,
+    crashes: random_crashes(bureau, conditions, crash_rate),
+  })
+}

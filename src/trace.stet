@@ -1,4 +1,5 @@
 // Puts a step into words.
+import ./network
 import ./protocol { Message, Request }
 import ./simulator { Action, Step }
 
@@ -7,6 +8,10 @@ pub const heading = "STEP  TICK  CHANGE: EVENT"
 // Returns a line for the step, and one for each crash that follows it.
 pub fn narrate(step: Step) -> List<Text> {
   var phrases: List<Text> = [describe(step.action)]
+  if step.action is :send(_) and network.describe_fault(step.arrivals) is some(fault) {
+    phrases.push(fault)
+  }
+
   if step.effects.outcome is some(outcome) {
     verb = if step.node == :coordinator {
       "decides"

@@ -1,0 +1,26 @@
+#!/bin/sh
+# Runs the built program on a large bureau, and with the worst faults that it accepts.
+set -eu
+
+# Prints a scenario with this many changes.
+bureau() {
+  printf 'system a presumes-abort\nsystem c presumes-commit\nsystem r read-only\n'
+  seq "$1" | sed 's/.*/change employee-& a c r/'
+}
+
+# Runs a scenario, and expects that no record is left.
+expect_to_settle() {
+  "$PROGRAM" run "$@" > out
+  [ "$(tail -n 2 out | tr -d '\n')" = "Records kept  none" ] || { tail out; exit 1; }
+}
+
+bureau 20000 > large
+expect_to_settle large
+[ "$(grep -c 'a committed, c committed, r only read' out)" = 20000 ]
+grep -Eq '^  coordinator +40000 +20000$' out
+
+expect_to_settle large --gap 1 --lose 5 --delay 5 --duplicate 5 --crash-rate 1
+[ "$(grep -Ec 'a committed, c committed|a aborted, c aborted' out)" = 20000 ]
+
+bureau 5 > small
+expect_to_settle small --gap 0 --lose 99 --delay 100 --duplicate 100 --crash-rate 100

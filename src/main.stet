@@ -6,11 +6,13 @@ import ./network { Faults, LossPercent, Percent }
 import ./report { Tally }
 import ./scenario { Scenario }
 import ./simulator { Conditions, Crash, Simulator }
+import ./sweep { Sweep }
 import ./trace
 
 // Simulates two-phase commit across systems that presume abort, presume commit or only read.
 type Command =
-  | run(scenario: cli.File, RunOptions)  // run a scenario, and report what's left
+  | run(scenario: cli.File, RunOptions)      // run a scenario, and report what's left
+  | sweep(scenario: cli.File, SweepOptions)  // crash each node after each step in turn
 
 data RunOptions {
   trace: Bool,              // print every step
@@ -25,7 +27,13 @@ data RunOptions {
   seed: u64 = 1,            // the same seed gives the same run
 }
 
+data SweepOptions {
+  depth: Size = 1,  // the most crashes in one run
+  gap: u32 = 20,    // ticks between the starts of two changes
+}
+
 Command is cli.Cli
+SweepOptions is cli.Cli { gap as "--gap TICKS" }
 
 RunOptions is cli.Cli {
   crash as "--crash NODE@STEP",
@@ -53,6 +61,7 @@ fn main() -> u8 {
 fn execute(command: Command) -> Text {
   match command {
     :run(file, options) => run(load(file), options)
+    :sweep(file, options) => Sweep.of(load(file), options.gap, options.depth).summarize()
   }
 }
 

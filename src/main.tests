@@ -135,3 +135,20 @@ test "each kind of random fault changes the run, and a seed repeats it" with sce
 test "a network that loses everything is refused" with scenarios {
   with_tool(() => { expect run_command("run bureau --lose 100").exit_code == 2 })
 }
+
+test "a sweep counts how each change ends" with scenarios {
+  // Of nine steps, the coordinator decides in the fifth. c has voted after the fourth, and has to
+  // ask if it crashes between then and its flush in the ninth, or if the coordinator crashes
+  // between deciding and telling it.
+  expected = """
+    Outcomes of 19 runs
+      CHANGE  COMMITTED  ABORTED  COMMITS PRESUMED  ABORTS PRESUMED
+      x       12         7        6                 0
+
+    Records left when those runs ended: 0
+
+    """
+  with_tool(() => {
+    expect run_command("sweep single") == CommandResult { stdout: expected }
+  })
+}

@@ -16,3 +16,21 @@
 5. A system that only reads never receives a second-phase message, and writes nothing to disk.
 6. Once the nodes are up and messages get through, every change ends and every record goes.
 7. The report lists every record that is left, with the reason that it is kept.
+
+## Other rules
+- A step is one node beginning a change, sending or receiving one message, timing out, flushing or
+  recovering. A disk write is part of the step that causes it, and comes before that step's messages.
+- A message takes 1 tick, or 2 to 60 if it's delayed. A lazy write is flushed after 5 ticks, and a
+  forced write for another change doesn't flush it early.
+- The coordinator aborts a vote after 10 ticks, and doesn't repeat a prepare. It repeats a decision
+  every 10 ticks to those it waits for.
+- A system that hasn't been asked to vote gives up after 15 ticks. One that's in doubt asks every 15.
+- A crash loses a node's lazy writes, its unsent messages, and work that it hasn't voted on. The node
+  restarts 25 ticks after its latest crash. A crash after step 0 comes before the run, and one after
+  a step that's never reached does nothing.
+- A change waits to begin while the coordinator is down. If one of its systems is down, it aborts.
+- A run ends when nothing more can happen. Retries that only a killed node could answer are left out.
+- `--crash-rate` covers only as many steps as the run would take without it, and `--lose` stops at
+  99, so that every run ends.
+- Discarding records isn't counted as a disk write. The coordinator's end record is.
+- A system or a change is declared above any line that names it, and no system is called coordinator.

@@ -63,6 +63,8 @@ node produced is checked on every delivery.
 
 - Once the faults stop, every change ends and every record goes. This is tried from every state that
   two systems can reach, and on random runs of more.
+- The coordinator holds its record until each acknowledgment has arrived. The proof only says that
+  the system has given one, which is what makes forgetting safe.
 - With no faults and no refusal, a change commits.
 - The reported writes, records and reasons, the simulator's timing, the scenario reader and the
   command line.

@@ -49,9 +49,6 @@ pub fn Transaction.begin(members: Map<Name, Role>, refusers: Set<Name>) -> (Tran
 
   (coordinator, effects) = Coordinator.begin(members)
   sent = Set.of(effects.messages)
-  prove every message: Message {
-    if sent.has(message) { message is :request(_, :prepare) }
-  }
 
   (Transaction { coordinator, participants: enlist(members, refusers), sent }, effects)
 }

@@ -29,7 +29,10 @@
   restarts 25 ticks after its latest crash. A crash after step 0 comes before the run, and one after
   a step that's never reached does nothing.
 - A change waits to begin while the coordinator is down. If one of its systems is down, it aborts.
-- A run ends when nothing more can happen. Retries that only a killed node could answer are left out.
+- A run ends when nothing more can happen, so by then only a killed node is down. Retries that only a
+  killed node could answer are left out.
+- `--stop` reports the moment right after its step. A node that has yet to restart is "(down)" there,
+  even if that step is the run's last.
 - `--crash-rate` covers only as many steps as the run would take without it, and `--lose` stops at
   99, so that every run ends.
 - Discarding records isn't counted as a disk write. The coordinator's end record is.

@@ -21,6 +21,13 @@ pub fn Agenda.pop(edit self) -> T? {
   take entry.item
 }
 
+// Moves the clock on once nothing is left to do. It never goes back.
+pub fn Agenda.idle_until(edit self, time: Ticks) {
+  require @entries.is_empty()
+
+  @now = max(@now, time)
+}
+
 fn Entry.is_before(self, other: Entry<T>) -> Bool { (@due, @order) < (other.due, other.order) }
 
 test "items come by their time, and then in the order added" (delays: List<u8>) {

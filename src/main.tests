@@ -1,4 +1,5 @@
 import server/scenarios { CommandResult, run_command }
+import ./samples { payroll }
 
 const bureau = """
   system a presumes-abort
@@ -12,6 +13,7 @@ const bureau = """
 fn with_tool(scene: fn()) {
   files = [
     ("bureau", bureau),
+    ("payroll", payroll),
     ("single", "system c presumes-commit\nchange x c"),
     ("empty", ""),
     ("broken", "\nchange hire a"),
@@ -119,6 +121,26 @@ test "a dead system holds up a commit record only if it would presume abort" wit
     expect output.ends_with(
       "REASON\n  hire    c     prepared  it promised to commit if told, and doesn't know the outcome\n"
     )
+  })
+}
+
+test "a crashed node is reported down only if the run is stopped before it restarts"
+    with scenarios {
+  // The run has 80 steps. bank has no record to recover, so its restart isn't one of them.
+  (options, expected) = each(
+    ("--crash bank@75", "bank"),
+    ("--crash bank@76", "bank"),
+    ("--crash bank@80", "bank"),
+    ("--crash bank@76 --stop 81", "bank"),
+    ("--crash bank@76 --stop 75", "bank"),
+    ("--crash bank@76 --stop 76", "bank (down)"),
+    ("--crash bank@76 --stop 80", "bank (down)"),
+    ("--kill bank@76", "bank (down for good)"),
+  )
+  with_tool(() => {
+    rows =
+      run_command("run payroll {options}").stdout.lines().map(line => line.words().list().join(" "))
+    expect rows.has("{expected} 2 0")
   })
 }
 

@@ -112,8 +112,18 @@ pub fn Simulator.run(edit self, observe: fn(Step)) {
 
 // Returns none once the run is over.
 pub fn Simulator.advance(edit self) -> Step? {
+  // Once a run is over, only a killed node is down.
+  claim if result is none {
+    every node, _ in @machines { @is_up(node) or @is_dead(node) }
+  }
+
   while @agenda.pop() is some(task) {
     if @perform(task) is some(step) { return step }
+  }
+
+  // A node with no record to recover has nothing on the agenda, but it restarts all the same.
+  for _, machine in @machines {
+    if machine.up_from is some(restart) { @agenda.idle_until(restart) }
   }
 
   none

@@ -96,6 +96,14 @@ fn audit(scenario: Scenario, conditions: Conditions) {
     }
   }
 
+  for node in scenario.nodes() {
+    was_killed = conditions.crashes.any(crash => {
+      crash.node == node and crash.is_permanent and crash.after_step <= simulator.step_count
+    })
+
+    expect simulator.is_up(node) == not was_killed
+  }
+
   if conditions.crashes.any(crash => crash.is_permanent) { return }
   expect simulator.transactions.size == scenario.changes.size
   for _, transaction in simulator.transactions {

@@ -51,8 +51,9 @@ that nobody forges a message.
 - No system commits a change that another aborts, and an outcome never changes.
 - A change commits only if every system voted yes.
 - If the coordinator has forgotten a change, any system that's in doubt presumes the true outcome.
-- Until a system whose presumption would be wrong has acknowledged, the coordinator has a record on
-  disk that names it. The coordinator waits for no other system's acknowledgment.
+- Until the coordinator has received the acknowledgment of a system whose presumption would be wrong,
+  it has a record on disk that names that system. It waits for nobody else, and forgets the change
+  as soon as it has them all. Only a crash makes it collect them again.
 - A system that only reads is sent nothing but the request to vote, and never has a record.
 
 The nodes' rules are in src/coordinator.stet and src/participant.stet. src/transaction.stet joins
@@ -63,8 +64,6 @@ node produced is checked on every delivery.
 
 - Once the faults stop, every change ends and every record goes. This is tried from every state that
   two systems can reach, and on random runs of more.
-- The coordinator holds its record until each acknowledgment has arrived. The proof only says that
-  the system has given one, which is what makes forgetting safe.
 - With no faults and no refusal, a change commits.
 - The reported writes, records and reasons, the simulator's timing, the scenario reader and the
   command line.

@@ -32,14 +32,16 @@ pub proof fn presumptions_are_true(transaction: Transaction, name: Name) {
   claim transaction.participants[name].role.presumption == transaction.outcome
 }
 
-// Rule 4: until a system whose presumption is wrong has acknowledged, a record on disk names it.
+// Rule 4: until the coordinator has the acknowledgment of a system whose presumption is wrong, a
+// record on disk names that system, and the coordinator hasn't forgotten the transaction.
 pub proof fn records_are_kept(transaction: Transaction, name: Name, outcome: Outcome) {
   require transaction.participants.has(name), transaction.outcome == outcome
   require transaction.participants[name].role.presumption is some(presumed) and presumed != outcome
-  require not transaction.sent.has(:reply(name, :acknowledgment))
+  require not transaction.acknowledged.has(name)
 
   spec log = transaction.coordinator.log
   claim is_named(if outcome == :commit { log.commit } else { log.initiation }, name)
+  claim transaction.coordinator.stage != :forgotten
 }
 
 // Rule 4: nobody else holds a record up.
@@ -48,6 +50,14 @@ pub proof fn nobody_else_is_awaited(transaction: Transaction, name: Name, outcom
   require transaction.coordinator.awaited.has(name)
 
   claim transaction.participants[name].role.presumption is some(presumed) and presumed != outcome
+}
+
+// Rule 4: with nobody left to wait for, the coordinator has forgotten, unless it has yet to
+// recover.
+pub proof fn nothing_else_is_awaited(transaction: Transaction) {
+  require transaction.outcome is not none, transaction.coordinator.awaited.is_empty()
+
+  claim transaction.coordinator.stage is :forgotten | :crashed
 }
 
 // Rule 5: a reader is sent nothing but a prepare, and never has a record.
@@ -68,7 +78,10 @@ spec fn coordinator_is_sound(coordinator: Coordinator, outcome: Outcome?) -> Boo
     and (if outcome is none and coordinator.log.initiation is not none {
       any _, role in coordinator.members { role == :presumes_commit }
     })
-    and (if coordinator.stage is :completing(decided) { outcome == decided })
+    and (if coordinator.stage is :completing(decided) {
+      outcome == decided and not coordinator.awaited.is_empty()
+    })
+    and (if coordinator.stage is :crashed | :forgotten { coordinator.awaited.is_empty() })
     and (if coordinator.log.commit is not none { outcome == :commit })
     and (if outcome == :commit and coordinator.log.commit is none {
       coordinator.log.initiation is none
@@ -107,6 +120,7 @@ spec fn is_looked_after(
   system: Participant,
   coordinator: Coordinator,
   sent: Set<Message>,
+  is_acknowledged: Bool,
   outcome: Outcome?,
 ) -> Bool {
   name = system.name
@@ -120,7 +134,7 @@ spec fn is_looked_after(
     some(truth) => {
       record = if truth == :commit { log.commit } else { log.initiation }
       if must_acknowledge(system.role, truth) {
-        sent.has(:reply(name, :acknowledgment))
+        is_acknowledged
           or (is_named(record, name)
             and (coordinator.stage == :crashed or (is_awaited and coordinator.stage != :forgotten)))
       } else {

@@ -22,6 +22,8 @@ pub type Transaction {
   pub readonly sent: Set<Message>,
   // The true outcome, as an observer knows it. No node can read this.
   pub readonly outcome: Outcome? = none,
+  // The systems whose acknowledgment has reached a running coordinator. Only proofs read this.
+  acknowledged: ProofOnly<SpecSet<Name>> = proof_only(SpecSet<Name>()),
 }
   // Every step keeps these true. safety.stet defines them, and derives the rules from them.
   claim coordinator_is_sound(@coordinator, @outcome)
@@ -35,11 +37,17 @@ pub type Transaction {
   }
   claim every name, system in @participants { system.name == name }
   claim every _, system in @participants { system_is_sound(system, @sent, @outcome) }
-  claim every _, system in @participants { is_looked_after(system, @coordinator, @sent, @outcome) }
+  claim every name: Name {
+    if @acknowledged.has(name) { @sent.has(:reply(name, :acknowledgment)) }
+  }
+  claim every name, system in @participants {
+    is_looked_after(system, @coordinator, @sent, @acknowledged.has(name), @outcome)
+  }
 
 // Every member starts with its work done in memory. Those in `refusers` will vote no.
 pub fn Transaction.begin(members: Map<Name, Role>, refusers: Set<Name>) -> (Transaction, Effects) {
   claim result.0.outcome is none
+  claim every name: Name { not result.0.acknowledged.has(name) }
   claim every message in result.1.messages { result.0.sent.has(message) }
   claim every name, role in members {
     result.0.participants.get(name) is some(system)
@@ -90,6 +98,24 @@ pub fn Transaction.step(edit self, event: Event) -> Effects {
     @sent.has(message) == ((old @sent).has(message) or result.messages.has(message))
   }
 
+  // An acknowledgment counts once it's delivered, and not if the coordinator has yet to recover.
+  claim every name: Name {
+    @acknowledged.has(name)
+      == ((old @acknowledged).has(name)
+        or (event == :deliver(:reply(name, :acknowledgment))
+          and old @coordinator.stage != :crashed))
+  }
+
+  // Rule 4: the coordinator stops waiting for a system as soon as it has its acknowledgment.
+  claim if event is :deliver(:reply(name, :acknowledgment)) and @coordinator.stage != :voting {
+    not @coordinator.awaited.has(name)
+  }
+
+  // Only recovery from a crash makes it wait for the same acknowledgment again.
+  claim if old @coordinator.stage is :completing(_) | :forgotten {
+    every name in @coordinator.awaited { (old @coordinator.awaited).has(name) }
+  }
+
   claim every name, was in old @participants {
     @participants.get(name) is some(system)
       and system.role == was.role
@@ -106,6 +132,14 @@ pub fn Transaction.step(edit self, event: Event) -> Effects {
 
 fn Transaction.deliver_reply(edit self, name: Name, reply: Reply) -> Effects {
   proved require @sent.has(:reply(name, reply))
+
+  @acknowledged = proof_only(
+    if reply == :acknowledgment and @coordinator.stage != :crashed {
+      @acknowledged.with_key(name)
+    } else {
+      @acknowledged
+    }
+  )
 
   effects = @coordinator.receive(name, reply)
   @outcome = effects.outcome else @outcome

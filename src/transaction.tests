@@ -49,7 +49,7 @@ test "every state that two systems can reach settles once the faults stop" {
     for event in state.events() {
       var next = copy state
       _ = next.step(event)
-      if next != state and seen.add(next.fingerprint()) { pending.push(next) }
+      if seen.add(next.fingerprint()) { pending.push(next) }
     }
   }
 

@@ -16,6 +16,7 @@
 5. A system that only reads never receives a second-phase message, and writes nothing to disk.
 6. Once the nodes are up and messages get through, every change ends and every record goes.
 7. The report lists every record that is left, with the reason that it is kept.
+8. A crash leaves a node just what it forced or flushed, and the report counts each write once.
 
 ## Other rules
 - A step is one node beginning a change, sending or receiving one message, timing out, flushing or

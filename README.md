@@ -54,10 +54,14 @@ that nobody forges a message.
 - Until the coordinator has received the acknowledgment of a system whose presumption would be wrong,
   it has a record on disk that names that system. It waits for nobody else, and forgets the change
   as soon as it has them all. Only a crash makes it collect them again.
-- A system that only reads is sent nothing but the request to vote, and never has a record.
+- A system that only reads is sent nothing but the request to vote, and writes nothing.
+- A node's records are just those that its steps list as forced, or as lazy and then flushed, and a
+  crash leaves it nothing else. No write is listed twice, unless a crash lost it.
+- A writer's yes, the coordinator's commit, and a prepared system's acknowledgment are each sent only
+  once their record is on disk.
 
 The nodes' rules are in src/coordinator.stet and src/participant.stet. src/transaction.stet joins
-them, and src/safety.stet states what's proved. That the simulator only delivers messages that a
+them. It, src/safety.stet and src/disks.stet state what's proved. That the simulator only delivers messages that a
 node produced is checked on every delivery.
 
 ## What's only tested

@@ -101,6 +101,7 @@ spec fn system_is_sound(system: Participant, sent: Set<Message>, outcome: Outcom
   (if system.applied == :commit { outcome == :commit })
     and (if system.applied == :abort { outcome != :commit })
     and (if not is_writer or system.stage is :working | :in_doubt { system.applied is none })
+    and (if is_writer and system.stage == :forgotten { system.applied is not none })
     and (if system.stage == :unflushed { is_safe })
     and (if system.has_record() { is_writer and has_agreed })
     and (if outcome == :commit { has_agreed })

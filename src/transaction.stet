@@ -2,9 +2,11 @@
 // was sent may arrive at any later time, any number of times, or never.
 import ./coordinator { Coordinator }
 import ./participant { Participant }
-import ./protocol { Effects, Message, Name, Outcome, Reply, Request, Role, must_acknowledge }
+import ./protocol {
+  Effects, Message, Name, Outcome, Record, Reply, Request, Role, Write, must_acknowledge,
+}
 
-part safety
+part safety, disks
 
 pub type Node = coordinator | system(Name)
 
@@ -24,6 +26,8 @@ pub type Transaction {
   pub readonly outcome: Outcome? = none,
   // The systems whose acknowledgment has reached a running coordinator. Only proofs read this.
   acknowledged: ProofOnly<SpecSet<Name>> = proof_only(SpecSet<Name>()),
+  // What the listed writes have put on each disk. Only proofs read this.
+  disks: ProofOnly<Disks>,
 }
   // Every step keeps these true. safety.stet defines them, and derives the rules from them.
   claim coordinator_is_sound(@coordinator, @outcome)
@@ -43,11 +47,23 @@ pub type Transaction {
   claim every name, system in @participants {
     is_looked_after(system, @coordinator, @sent, @acknowledged.has(name), @outcome)
   }
+  // The nodes' state agrees with the writes that they listed. disks.stet defines these.
+  claim coordinator_matches_disk(@coordinator, @disks)
+  claim every name, system in @participants {
+    system_matches_disk(system, @sent.has(:reply(name, :yes)), @disks)
+  }
+  claim every _, system in @participants {
+    if @outcome == :commit and system.role != :read_only {
+      @disks.durable.has((:coordinator, :decision(:commit)))
+    }
+  }
 
 // Every member starts with its work done in memory. Those in `refusers` will vote no.
 pub fn Transaction.begin(members: Map<Name, Role>, refusers: Set<Name>) -> (Transaction, Effects) {
   claim result.0.outcome is none
   claim every name: Name { not result.0.acknowledged.has(name) }
+  claim identical(result.0.disks, Disks.blank().with_writes(:coordinator, result.1.writes))
+  claim result.1.writes.size <= 1
   claim every message in result.1.messages { result.0.sent.has(message) }
   claim every name, role in members {
     result.0.participants.get(name) is some(system)
@@ -57,8 +73,10 @@ pub fn Transaction.begin(members: Map<Name, Role>, refusers: Set<Name>) -> (Tran
 
   (coordinator, effects) = Coordinator.begin(members)
   sent = Set.of(effects.messages)
+  participants = enlist(members, refusers)
+  spec disks = Disks.blank().with_writes(:coordinator, effects.writes)
 
-  (Transaction { coordinator, participants: enlist(members, refusers), sent }, effects)
+  (Transaction { coordinator, participants, sent, disks: proof_only(disks) }, effects)
 }
 
 fn enlist(members: Map<Name, Role>, refusers: Set<Name>) -> Map<Name, Participant> {
@@ -116,6 +134,35 @@ pub fn Transaction.step(edit self, event: Event) -> Effects {
     every name in @coordinator.awaited { (old @coordinator.awaited).has(name) }
   }
 
+  // The disks change by just the writes that the step lists, and no write is counted twice.
+  claim identical(@disks, (old @disks).after(event, result.writes))
+  claim every write in result.writes {
+    result.writes.count_of(write) == 1 and (old @disks).lacks(event.node(), write)
+  }
+
+  // A record names the same systems from when it's forced until it goes.
+  claim @coordinator.log.initiation is none
+    or @coordinator.log.initiation == old @coordinator.log.initiation
+  claim @coordinator.log.commit is none
+    or @coordinator.log.commit == old @coordinator.log.commit
+    or result.writes.has(:forced(:decision(:commit)))
+
+  // A crash leaves a node with nothing but its disk.
+  claim if event == :local(:coordinator, :crash) {
+    @coordinator.stage == :crashed
+      and @coordinator.members.is_empty()
+      and @coordinator.awaited.is_empty()
+  }
+
+  claim if event is :local(:system(name), :crash) {
+    knows_only_its_disk(@participants[name], @disks)
+  }
+
+  // Rule 5: a reader lists no write.
+  claim if event.node() is :system(name) and @participants[name].role == :read_only {
+    result.writes.is_empty()
+  }
+
   claim every name, was in old @participants {
     @participants.get(name) is some(system)
       and system.role == was.role
@@ -142,6 +189,7 @@ fn Transaction.deliver_reply(edit self, name: Name, reply: Reply) -> Effects {
   )
 
   effects = @coordinator.receive(name, reply)
+  @disks = proof_only(@disks.after(:deliver(:reply(name, reply)), effects.writes))
   @outcome = effects.outcome else @outcome
   @sent.extend(effects.messages)
   effects
@@ -151,6 +199,7 @@ fn Transaction.deliver_request(edit self, name: Name, request: Request) -> Effec
   proved require @sent.has(:request(name, request))
 
   effects = @participants[name].receive(request)
+  @disks = proof_only(@disks.after(:deliver(:request(name, request)), effects.writes))
   @sent.extend(effects.messages)
   effects
 }
@@ -167,6 +216,7 @@ fn Transaction.at_coordinator(edit self, incident: Incident) -> Effects {
     }
   }
 
+  @disks = proof_only(@disks.after(:local(:coordinator, incident), effects.writes))
   @outcome = effects.outcome else @outcome
   @sent.extend(effects.messages)
   effects
@@ -183,6 +233,7 @@ fn Transaction.at_participant(edit self, name: Name, incident: Incident) -> Effe
     :crash => participant.crash()
   }
 
+  @disks = proof_only(@disks.after(:local(:system(name), incident), effects.writes))
   @sent.extend(effects.messages)
   effects
 }

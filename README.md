@@ -50,7 +50,9 @@ that nobody forges a message.
 
 - No system commits a change that another aborts, and an outcome never changes.
 - A change commits only if every system voted yes.
-- If the coordinator has forgotten a change, any system that's in doubt presumes the true outcome.
+- A system that's in doubt asks when it times out or recovers. A running coordinator that has decided
+  answers every inquiry that reaches it, even about a change that it has forgotten. Any answer that
+  reaches the system, however late, makes it apply the true outcome.
 - Until the coordinator has received the acknowledgment of a system whose presumption would be wrong,
   it has a record on disk that names that system. It waits for nobody else, and forgets the change
   as soon as it has them all. Only a crash makes it collect them again.

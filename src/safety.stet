@@ -32,6 +32,20 @@ pub proof fn presumptions_are_true(transaction: Transaction, name: Name) {
   claim transaction.participants[name].role.presumption == transaction.outcome
 }
 
+// Rule 3, from end to end: the system asks, both messages get through, and it has the true outcome.
+// Only the prover uses this.
+pub fn asking_gives_the_true_outcome(take transaction: Transaction, name: Name) -> Bool {
+  require transaction.is_in_doubt(name), transaction.coordinator.stage == :forgotten
+  claim result
+
+  truth = transaction.outcome else return false
+  (question, answer) = (Message.reply(name, :inquiry), Message.request(name, :no_record))
+  if not transaction.step(:local(:system(name), :time_out)).messages.has(question) { return false }
+  if not transaction.step(:deliver(question)).messages.has(answer) { return false }
+  _ = transaction.step(:deliver(answer))
+  transaction.participants[name].applied == truth
+}
+
 // Rule 4: until the coordinator has the acknowledgment of a system whose presumption is wrong, a
 // record on disk names that system, and the coordinator hasn't forgotten the transaction.
 pub proof fn records_are_kept(transaction: Transaction, name: Name, outcome: Outcome) {

@@ -111,6 +111,12 @@ pub fn Transaction.step(edit self, event: Event) -> Effects {
   // Rule 1: an outcome never changes.
   claim old @outcome is none or @outcome == old @outcome
 
+  // An event leaves the other nodes alone.
+  claim event.node() == :coordinator or identical(@coordinator, old @coordinator)
+  claim every name, was in old @participants {
+    event.node() == :system(name) or @participants.get(name) == was
+  }
+
   // `sent` is exactly what the nodes have sent, and the systems stay as they began.
   claim every message: Message {
     @sent.has(message) == ((old @sent).has(message) or result.messages.has(message))
@@ -123,6 +129,28 @@ pub fn Transaction.step(edit self, event: Event) -> Effects {
         or (event == :deliver(:reply(name, :acknowledgment))
           and old @coordinator.stage != :crashed))
   }
+
+  // Rule 3, a step at a time, so that anything may happen in between: a system that's in doubt
+  // asks, the coordinator answers if it's running and has decided, and any answer gives the system
+  // the true outcome.
+  claim if event is :local(:system(name), :time_out | :recover) and (old self).is_in_doubt(name) {
+    result.messages.has(:reply(name, :inquiry))
+  }
+
+  claim if event is :deliver(:reply(name, :inquiry)) {
+    (if old @coordinator.stage == :forgotten { result.messages.has(:request(name, :no_record)) })
+      and (if old @coordinator.stage is :completing(outcome) {
+        result.messages.has(:request(name, :decision(outcome)))
+      })
+  }
+
+  claim if event is :deliver(:request(name, :no_record | :decision(_)))
+      and (old self).is_in_doubt(name) {
+    @outcome is not none and @participants[name].applied == @outcome and result.outcome == @outcome
+  }
+
+  // Recovery always gets the coordinator back to answering.
+  claim if event == :local(:coordinator, :recover) { @coordinator.stage != :crashed }
 
   // Rule 4: the coordinator stops waiting for a system as soon as it has its acknowledgment.
   claim if event is :deliver(:reply(name, :acknowledgment)) and @coordinator.stage != :voting {
@@ -236,6 +264,10 @@ fn Transaction.at_participant(edit self, name: Name, incident: Incident) -> Effe
   @disks = proof_only(@disks.after(:local(:system(name), incident), effects.writes))
   @sent.extend(effects.messages)
   effects
+}
+
+fn Transaction.is_in_doubt(self, name: Name) -> Bool {
+  @participants.get(name) is some(system) and system.stage == :in_doubt
 }
 
 pub fn Transaction.nodes(self) -> List<Node> {

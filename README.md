@@ -61,6 +61,8 @@ that nobody forges a message.
   crash leaves it nothing else. No write is listed twice, unless a crash lost it.
 - A writer's yes, the coordinator's commit, and a prepared system's acknowledgment are each sent only
   once their record is on disk.
+- The list of kept records has every record that those writes leave on disk and no other, each with
+  a reason that's true.
 
 The nodes' rules are in src/coordinator.stet and src/participant.stet. src/transaction.stet joins
 them. It, src/safety.stet and src/disks.stet state what's proved. That the simulator only delivers messages that a

@@ -29,6 +29,16 @@ pub proof fn promises_are_on_disk(transaction: Transaction, name: Name) {
   }
 }
 
+// Whether the listed writes leave this record on the disk of one of the transaction's nodes.
+pub spec fn Transaction.keeps(self, node: Node, record: Record) -> Bool {
+  (if node is :system(name) { @participants.has(name) }) and @disks.keeps(node, record)
+}
+
+// Whether they leave it in the node's buffer.
+pub spec fn Transaction.buffers(self, node: Node, record: Record) -> Bool {
+  @disks.buffered.has((node, record))
+}
+
 // A model of the nodes' disks. It's built only from the listed writes, the flushes and the crashes,
 // and never looks at a node's state. Discarding a record doesn't take it out of `durable`.
 spec data Disks { durable: SpecSet<(Node, Record)>, buffered: SpecSet<(Node, Record)> }

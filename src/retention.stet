@@ -15,8 +15,39 @@ pub type Reason =
 pub data Kept { node: Node, record: Record, reason: Reason }
 
 pub fn kept_records(transaction: Transaction) -> List<Kept> {
+  // Rule 7: these are all the records that the listed writes have left on disk, and no others.
+  claim every node: Node {
+    every record: Record {
+      transaction.keeps(node, record)
+        == result.any(kept => kept.node == node and kept.record == record)
+    }
+  }
+
+  claim every kept in result { is_true(kept.reason, kept.node, transaction) }
+
   kept_by_coordinator(transaction.coordinator)
     + transaction.participants.filter_map((_, system) => kept_by_system(system))
+}
+
+// Whether what `explain` says of a reason is so.
+spec fn is_true(reason: Reason, node: Node, transaction: Transaction) -> Bool {
+  coordinator = transaction.coordinator
+  match (node, reason) {
+    (:coordinator, :awaits_votes(names)) => transaction.outcome is none
+      and every name: Name { names.has(name) == coordinator.awaited.has(name) }
+    (:coordinator, :awaits_acknowledgments(outcome, names)) => transaction.outcome == outcome
+      and not names.is_empty()
+      and every name: Name { names.has(name) == coordinator.awaited.has(name) }
+    (:coordinator, :awaits_recovery) => coordinator.stage == :crashed
+    (:coordinator, :awaits_end_flush) =>
+      coordinator.awaited.is_empty() and transaction.buffers(node, :end)
+    (:system(name), :in_doubt) => transaction.sent.has(:reply(name, :yes))
+      and transaction.participants.get(name) is some(system)
+      and system.applied is none
+    (:system(_), :awaits_outcome_flush) =>
+      transaction.outcome is some(outcome) and transaction.buffers(node, :decision(outcome))
+    else => false
+  }
 }
 
 fn kept_by_coordinator(coordinator: Coordinator) -> List<Kept> {

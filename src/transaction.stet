@@ -108,8 +108,14 @@ pub fn Transaction.allows(self, event: Event) -> Bool {
 pub fn Transaction.step(edit self, event: Event) -> Effects {
   require @allows(event)
 
-  // Rule 1: an outcome never changes.
+  claim never panics
+
+  // Rule 1: an outcome never changes, and a system that has finished never takes the change up
+  // again.
   claim old @outcome is none or @outcome == old @outcome
+  claim every name, was in old @participants {
+    if was.stage == :forgotten { @participants.get(name) == was }
+  }
 
   // An event leaves the other nodes alone.
   claim event.node() == :coordinator or identical(@coordinator, old @coordinator)

@@ -44,11 +44,83 @@ fn ModelLog.kept(self, node: Node) -> List<Text> {
   if is_over { [] } else { @disk }
 }
 
+// A model of the timing in NOTES.md. Its numbers are written out, so that it notices if one of the
+// simulator's changes.
+data Timetable {
+  restarts: Map<Node, Ticks> = Map(),  // For each node that has crashed.
+  killed: Set<Node> = Set(),
+  timers: Map<(Node, Text), Ticks> = Map(),  // When each was last set.
+  due: List<Due> = [],
+}
+
+// A send, an arrival or a flush that has to happen.
+data Due { time: Ticks, node: Node, change: Text, action: Action }
+
+fn Timetable.crash(edit self, crash: Crash, time: Ticks) {
+  @restarts[crash.node] = time + 25
+  if crash.is_permanent { @killed.add(crash.node) }
+  @timers.retain((key, _) => key.0 != crash.node)
+  @due.retain(due => due.node != crash.node or due.action is :receive(_))
+}
+
+fn Timetable.check(edit self, step: Step, scenario: Scenario, gap: u32) {
+  Step { time, node, change, action, .. } = step
+  is_down = @killed.has(node) or time < (@restarts.get(node) else 0)
+  expect is_down == (action is :miss(_))
+
+  match action {
+    :begin => {
+      planned = Int(gap) * (scenario.changes.keys().find(change) else panic("an unknown change"))
+      expect time == planned or (time > planned and time == @restarts.get(node))
+      @timers[(node, change)] = time
+      for name, _ in scenario.changes[change].members { @timers[(:system(name), change)] = time }
+    }
+    :time_out => {
+      expect @timers.get((node, change)) == time - if node == :coordinator { 10 } else { 15 }
+      @timers[(node, change)] = time
+    }
+    :recover => {
+      expect time == @restarts.get(node)
+      @timers[(node, change)] = time
+    }
+    :miss(message) => @cross_off(Due { time, node, change, action: :receive(message) })
+    :send(_) | :receive(_) | :flush => @cross_off(Due { time, node, change, action })
+  }
+
+  if action is :send(message) {
+    to: Node = if message is :request(name, _) { :system(name) } else { :coordinator }
+    for ticks in step.arrivals {
+      @due.push(Due { time: time + ticks, node: to, change, action: :receive(message) })
+    }
+  }
+
+  for message in step.effects.messages {
+    @due.push(Due { time, node, change, action: :send(message) })
+  }
+
+  if step.effects.writes.any(write => write is :lazy(_)) {
+    @due.push(Due { time: time + 5, node, change, action: :flush })
+  }
+
+  for crash in step.crashes { @crash(crash, time) }
+}
+
+fn Timetable.cross_off(edit self, due: Due) {
+  expect @due.has(due)
+  if @due.find(due) is some(at) { _ = @due.remove(at) }
+}
+
 // Checks the rules in NOTES.md on a whole run, from what an outsider sees of its steps.
 fn audit(scenario: Scenario, conditions: Conditions) {
   var simulator = Simulator(scenario, conditions), logs = Map<(Text, Node), ModelLog>()
-  var outcomes = Map<Text, Outcome>(), received = Set<(Text, Message)>()
+  var outcomes = Map<Text, Outcome>(), received = Set<(Text, Message)>(), timetable = Timetable {}
+  for crash in conditions.crashes {
+    if crash.after_step == 0 { timetable.crash(crash, time: 0) }
+  }
+
   while simulator.advance() is some(step) {
+    expect step.crashes == conditions.crashes.filter(crash => crash.after_step == step.number)
+    timetable.check(step, scenario, conditions.gap)
     members = scenario.changes[step.change].members
     if step.action is :receive(message) { received.add((step.change, message)) }
     if step.action is :send(:request(to, request)) {
@@ -96,12 +168,9 @@ fn audit(scenario: Scenario, conditions: Conditions) {
     }
   }
 
+  expect timetable.due == []
   for node in scenario.nodes() {
-    was_killed = conditions.crashes.any(crash => {
-      crash.node == node and crash.is_permanent and crash.after_step <= simulator.step_count
-    })
-
-    expect simulator.is_up(node) == not was_killed
+    expect simulator.is_up(node) == not timetable.killed.has(node)
   }
 
   if conditions.crashes.any(crash => crash.is_permanent) { return }
@@ -139,6 +208,47 @@ test "a change waits for a crashed coordinator, but aborts without a crashed sys
   (node, outcome) = each((Node.coordinator, Outcome.commit), (Node.system("r"), Outcome.abort))
   simulator = finished(one_change(), Conditions { crashes: [Crash { node, after_step: 0 }] }).0
   expect simulator.transactions["x"].outcome == outcome
+}
+
+// The ticks at which a node times out, in a run of one change that has these crashes.
+fn timeouts(node: Node, members: Str, crashes: List<Crash>) -> List<Ticks> {
+  finished(one_change(members), Conditions { crashes }).1
+    .filter(step => step.node == node and step.action == :time_out)
+    .map(step => step.time)
+}
+
+test "the coordinator aborts a vote after 10 ticks, and repeats its decision every 10" {
+  // c is down until tick 25, and the abort has to wait for it.
+  crash = Crash { node: :system("c"), after_step: 0 }
+  expect timeouts(:coordinator, "c", [crash]) == [10, 20, 30]
+  expect timeouts(:coordinator, "c", [Crash { ..crash, is_permanent: true }]) == [10]
+}
+
+test "a system gives up after 15 ticks, or asks every 15 if it's in doubt" {
+  // The coordinator crashes before it sends the prepare, or else just after.
+  expect timeouts(:system("a"), "a", [Crash { node: :coordinator, after_step: 1 }]) == [15]
+  crash = Crash { node: :coordinator, after_step: 2 }
+  expect timeouts(:system("a"), "a", [crash]) == [15, 30]
+  expect timeouts(:system("a"), "a", [Crash { ..crash, is_permanent: true }]) == []
+}
+
+test "a dead system doesn't stop the coordinator repeating its decision to a live one" {
+  bureau = scenario.parse("system a presumes-commit\nsystem b presumes-commit\nchange x a b")
+  crashes: List<Crash> = [
+    Crash { node: :system("a"), after_step: 0, is_permanent: true },
+    Crash { node: :system("b"), after_step: 0 },
+  ]
+  simulator = finished(bureau, Conditions { crashes }).0
+  expect simulator.transactions["x"].coordinator.awaited.keys() == ["a"]
+}
+
+test "a later crash doesn't bring a killed node back" {
+  node = each(one_change().nodes())
+  killed = Crash { node, after_step: 10, is_permanent: true }
+  crashes: List<Crash> = [killed, Crash { node, after_step: each(10, 11) }]
+  (simulator, steps) = finished(one_change(), Conditions { crashes })
+  expect simulator.is_dead(node)
+  expect steps[10..].all(step => step.node != node or step.action is :miss(_))
 }
 
 // Heavier losses only make a run longer. test/run.sh tries the heaviest.

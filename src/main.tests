@@ -154,6 +154,66 @@ test "each kind of random fault changes the run, and a seed repeats it" with sce
   })
 }
 
+// The lines of a run's trace that have this phrase. There has to be one.
+fn traced(arguments: Str, phrase: Str) -> List<Text> {
+  output = run_command("run {arguments} --trace").stdout
+  lines = output.cut_text("\n\n").0.lines().filter(line => line.contains(phrase))
+  expect not lines.is_empty()
+  lines.map(line => Text(line))
+}
+
+test "the changes begin --gap ticks apart" with scenarios {
+  (option, tick) = each(("", "20"), ("--gap 0", "0"), ("--gap 7", "7"))
+  with_tool(() => {
+    begins = traced("bureau {option}", "begins")
+    expect begins.size == 2
+    expect begins[0].words().get(1) == "0" and begins[1].words().get(1) == tick
+  })
+}
+
+test "each network option brings on its own fault, and no other" with scenarios {
+  with_tool(() => {
+    expect traced("single", " sends ").all(line => not line.contains(","))
+    expect traced("single --duplicate 100", " sends ")
+      .all(line => line.ends_with(", copies take 1 and 1 ticks"))
+    expect traced("single --delay 100", " sends ").all(line => line.contains(", takes "))
+
+    faulty = traced("payroll --lose 50", " sends ").filter(line => line.contains(","))
+    expect not faulty.is_empty() and faulty.all(line => line.ends_with(", lost"))
+  })
+}
+
+test "--crash-rate can crash any node, for as many steps as the run would take" with scenarios {
+  with_tool(() => {
+    // Without crashes, payroll takes 80 steps.
+    crashes = traced("payroll --crash-rate 100", "***")
+    expect crashes.size == 80
+    for node in ["coordinator", "ledger", "bank", "pensions", "tax-codes"] {
+      expect crashes.any(line => line.ends_with("*** {node} crashes ***"))
+    }
+  })
+}
+
+test "--crash-rate adds to the crashes that were asked for" with scenarios {
+  with_tool(() => {
+    expect traced("payroll --kill bank@1 --crash-rate 50", "*** bank crashes for good ***").size
+      == 1
+  })
+}
+
+test "a later --crash doesn't undo a --kill" with scenarios {
+  with_tool(() => {
+    expect run_command("run bureau --kill a@13 --crash a@14")
+      == run_command("run bureau --kill a@13")
+  })
+}
+
+test "the seed is 1 unless another is given" with scenarios {
+  with_tool(() => {
+    expect traced("bureau --delay 100", "") == traced("bureau --delay 100 --seed 1", "")
+  })
+}
+
 test "a network that loses everything is refused" with scenarios {
   with_tool(() => { expect run_command("run bureau --lose 100").exit_code == 2 })
 }

@@ -251,6 +251,27 @@ test "a later crash doesn't bring a killed node back" {
   expect steps[10..].all(step => step.node != node or step.action is :miss(_))
 }
 
+test "random crashes come at about the given rate, and fall evenly on the nodes" {
+  bureau = scenario.parse(payroll)
+  crashes = List
+    .filled_by(100, seed => u64(seed))
+    .flat_map(seed => random_crashes(bureau, Conditions { seed }, chance: 25))
+  expect crashes.all(crash => 1 <= crash.after_step <= 80 and not crash.is_permanent)
+
+  // A quarter of 100 runs' 80 steps is 2,000, or 400 for each node.
+  expect 1900 < crashes.size < 2100
+  for node in bureau.nodes() {
+    expect 340 < crashes.count(crash => crash.node == node) < 460
+  }
+}
+
+test "random crashes cover the steps that the run takes with its other faults" (seed: u64) {
+  conditions = Conditions { faults: Faults { lose: 20, duplicate: 20 }, seed }
+  steps = finished(one_change(), conditions).1
+  expect random_crashes(one_change(), conditions, chance: 100).map(crash => Int(crash.after_step))
+    == steps.map(step => step.number)
+}
+
 // Heavier losses only make a run longer. test/run.sh tries the heaviest.
 type Chance = Int where 0 <= it <= 60
 

@@ -36,5 +36,6 @@
   even if that step is the run's last.
 - `--crash-rate` covers only as many steps as the run would take without it, and `--lose` stops at
   99, so that every run ends.
+- A sweep's crashes may follow the same step, and may hit the same node. Each order is a run of its own.
 - Discarding records isn't counted as a disk write. The coordinator's end record is.
 - A system or a change is declared above any line that names it, and no system is called coordinator.

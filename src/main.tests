@@ -234,3 +234,12 @@ test "a sweep counts how each change ends" with scenarios {
     expect run_command("sweep single") == CommandResult { stdout: expected }
   })
 }
+
+test "a sweep uses its --depth and --gap" with scenarios {
+  (options, gap, depth) =
+    each(("", 20, 1), ("--depth 0", 20, 0), ("--depth 2", 20, 2), ("--gap 0", 0, 1))
+  expected = Sweep.of(scenario.parse(bureau), u32(gap), depth).summarize()
+  with_tool(() => {
+    expect run_command("sweep bureau {options}").stdout == expected
+  })
+}

@@ -20,3 +20,67 @@ test "no crashes make a refused change commit" {
   endings = Sweep.of(one_change(refuser: each("a", "c", "r")), gap: 0, depth: 2).endings["x"]
   expect endings.committed == 0 and endings.presumed_commit == 0
 }
+
+fn steps_of(scenario: Scenario, gap: u32, crashes: List<Crash>) -> List<simulator.Step> {
+  var run = Simulator(scenario, Conditions { gap, crashes }), steps = List<simulator.Step>()
+  run.run(step => steps.push(step))
+  steps
+}
+
+// Every plan of up to two crashes, by plain loops. The second may follow the same step as the
+// first.
+fn plans_of_two(scenario: Scenario, gap: u32) -> List<List<Crash>> {
+  var plans: List<List<Crash>> = [[]]
+  for step in steps_of(scenario, gap, []) {
+    for node in scenario.nodes() {
+      first = Crash { node, after_step: step.number }
+      plans.push([first])
+      for later in steps_of(scenario, gap, [first]) {
+        if later.number < step.number { continue }
+        for other in scenario.nodes() {
+          plans.push([first, Crash { node: other, after_step: later.number }])
+        }
+      }
+    }
+  }
+
+  plans
+}
+
+test "a sweep of depth 2 counts what plain loops over every pair of crashes do" {
+  bureau =
+    scenario.parse("system a presumes-abort\nsystem c presumes-commit\nchange x a c\nchange y c")
+  gap: u32 = each(0, 20)
+  plans = plans_of_two(bureau, gap)
+  var expected = Map.of(bureau.changes.keys(), name => (name, Endings {}))
+  for crashes in plans {
+    steps = steps_of(bureau, gap, crashes)
+    for change, _ in bureau.changes {
+      own = steps.filter(step => step.change == change)
+      presumed = own.filter(step => step.action is :receive(:request(_, :no_record)))
+      edit endings = expected[change]
+      if own.any(step => step.effects.outcome == :commit) {
+        endings.committed += 1
+      } else {
+        endings.aborted += 1
+      }
+
+      endings.presumed_commit += presumed.count(step => step.effects.outcome == :commit)
+      endings.presumed_abort += presumed.count(step => step.effects.outcome == :abort)
+    }
+  }
+
+  expect Sweep.of(bureau, gap, depth: 2) == Sweep { run_count: plans.size, endings: expected }
+}
+
+test "a sweep adds up the records that its runs leave" {
+  // A sweep's own crashes never leave one. With a dead after its vote, the coordinator keeps its
+  // initiation and commit records, and a keeps its prepared record.
+  var sweep = Sweep.of(one_change(), gap: 0, depth: 0)
+  killed = Crash { node: :system("a"), after_step: 13, is_permanent: true }
+  for _ in 0..2 {
+    _ = sweep.add_run(Simulator(one_change(), Conditions { crashes: [killed] }))
+  }
+
+  expect sweep.summarize().ends_with("Records left when those runs ended: 6\n")
+}

@@ -112,6 +112,33 @@ test "a system that loses its commit asks, and presumes the true outcome" with s
   })
 }
 
+test "an abort is repeated until a system that presumes commit acknowledges it" with scenarios {
+  expected = """
+    STEP  TICK  CHANGE: EVENT
+       1     0  x: coordinator begins, forces [initiation]
+       2     0  x: coordinator sends prepare to c
+       3     1  x: c receives prepare, forces [prepared]
+                *** c crashes ***
+       4    10  x: coordinator times out, decides abort
+       5    10  x: coordinator sends abort to c
+       6    11  x: c is down and misses abort
+       7    20  x: coordinator times out
+       8    20  x: coordinator sends abort to c
+       9    21  x: c is down and misses abort
+      10    26  x: c recovers from its log
+      11    26  x: c sends inquiry
+      12    27  x: coordinator receives inquiry from c
+      13    27  x: coordinator sends abort to c
+      14    28  x: c receives abort, applies abort, forces [abort]
+      15    28  x: c sends acknowledgment
+      16    29  x: coordinator receives acknowledgment from c, buffers [end]
+      17    34  x: coordinator flushes its log and discards the records
+    """
+  with_tool(() => {
+    expect run_command("run single --trace --crash c@3").stdout.cut_text("\n\n").0 == expected
+  })
+}
+
 test "a dead system holds up a commit record only if it would presume abort" with scenarios {
   with_tool(() => {
     expect run_command("run bureau --kill a@13").stdout

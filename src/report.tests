@@ -1,0 +1,81 @@
+import ./network { Faults }
+import ./protocol { Outcome }
+import ./samples { payroll }
+import ./simulator { Conditions }
+import ./scenario
+
+// The rows under one of a report's titles, each with single spaces between its words.
+fn section(summary: Str, title: Str) -> List<Text> {
+  body = summary.cut_text(title).1 else panic("no such section")
+  body.cut_text("\n\n").0.lines()[2..].map(line => line.words().list().join(" "))
+}
+
+// Runs the payroll on a bad network with random crashes, and stops it partway.
+fn stopped_run(seed: u64, stop: u8) -> (Simulator, List<Step>, Text) {
+  bureau = scenario.parse(payroll)
+  chosen = Conditions { gap: 3, faults: Faults { lose: 5, delay: 5, duplicate: 5 }, seed }
+  crashes = simulator.random_crashes(bureau, chosen, chance: 3)
+  var run = Simulator(bureau, Conditions { ..chosen, crashes })
+  var steps = List<Step>(), tally = Tally()
+  while steps.size < stop and run.advance() is some(step) {
+    tally.add(step)
+    steps.push(step)
+  }
+
+  summary = summarize(run, tally)
+  (run, steps, summary)
+}
+
+test "the report counts each write that the steps list" (seed: u64, stop: u8) {
+  (run, steps, summary) = stopped_run(seed, stop)
+  expected = run.scenario.nodes().map(node => {
+    writes = steps.filter(step => step.node == node).flat_map(step => step.effects.writes)
+    forced = writes.count(write => write is :forced(_))
+    "{node.name()}{if run.is_up(node) { "" } else { " (down)" }} {forced} {writes.size - forced}"
+  })
+
+  expect section(summary, "Disk writes") == expected
+}
+
+test "the report prints every record that's kept, with its reason" (seed: u64, stop: u8) {
+  (run, _, summary) = stopped_run(seed, stop)
+  var expected = List<Text>()
+  for change, transaction in run.transactions {
+    for kept in retention.kept_records(transaction) {
+      expected.push("{change} {kept.node.name()} {kept.record.name()} {kept.reason.explain()}")
+    }
+  }
+
+  expect section(summary, "Records kept") == expected
+}
+
+test "the report gives each change's outcome, and what each system did" (seed: u64, stop: u8) {
+  (run, steps, summary) = stopped_run(seed, stop)
+  var expected = List<Text>()
+  for change, _ in run.scenario.changes {
+    transaction = run.transactions.get(change) else {
+      expected.push("{change} not begun")
+      continue
+    }
+
+    forced = steps
+      .filter(step => step.node == :coordinator and step.change == change)
+      .flat_map(step => step.effects.writes)
+      .filter_map(write => if write is :forced(record) { record.name() } else { none })
+    systems = transaction.participants.map((name, system) => match (system.role, system.stage) {
+      (:read_only, _) => "{name} only read"
+      (_, :working) => "{name} working"
+      (_, :in_doubt) => "{name} in doubt"
+      else => "{name} {in_words(system.applied)}"
+    })
+
+    records: Text = if forced.is_empty() { "nothing" } else { forced.join(", ") }
+    expected.push("{change} {in_words(transaction.outcome)} {records} {systems.join(", ")}")
+  }
+
+  expect section(summary, "Outcomes after") == expected
+}
+
+fn in_words(outcome: Outcome?) -> Str {
+  if outcome == :commit { "committed" } else if outcome == :abort { "aborted" } else { "undecided" }
+}

@@ -173,13 +173,31 @@ fn audit(scenario: Scenario, conditions: Conditions) {
     expect simulator.is_up(node) == not timetable.killed.has(node)
   }
 
-  if conditions.crashes.any(crash => crash.is_permanent) { return }
+  for _, transaction in simulator.transactions {
+    expect_to_wait_only_for(timetable.killed, transaction)
+  }
+
+  if not timetable.killed.is_empty() { return }
   expect simulator.transactions.size == scenario.changes.size
   for _, transaction in simulator.transactions {
     expect transaction.outcome is not none and retention.kept_records(transaction) == []
     for _, system in transaction.participants {
       expect system.role == :read_only or system.applied == transaction.outcome
     }
+  }
+}
+
+// Rule 6, as far as it can hold: a live node that hasn't finished is waiting for a killed one.
+fn expect_to_wait_only_for(killed: Set<Node>, transaction: Transaction) {
+  if not killed.has(:coordinator) {
+    awaited = transaction.coordinator.awaited
+    expect transaction.outcome is not none and awaited.all(name => killed.has(:system(name)))
+    expect transaction.has_record(:coordinator) == not awaited.is_empty()
+  }
+
+  for name, system in transaction.participants {
+    if killed.has(:system(name)) { continue }
+    expect system.stage == :forgotten or (system.stage == :in_doubt and killed.has(:coordinator))
   }
 }
 
@@ -226,7 +244,8 @@ test "the coordinator aborts a vote after 10 ticks, and repeats its decision eve
 
 test "a system gives up after 15 ticks, or asks every 15 if it's in doubt" {
   // The coordinator crashes before it sends the prepare, or else just after.
-  expect timeouts(:system("a"), "a", [Crash { node: :coordinator, after_step: 1 }]) == [15]
+  early = Crash { node: :coordinator, after_step: 1, is_permanent: each(false, true) }
+  expect timeouts(:system("a"), "a", [early]) == [15]
   crash = Crash { node: :coordinator, after_step: 2 }
   expect timeouts(:system("a"), "a", [crash]) == [15, 30]
   expect timeouts(:system("a"), "a", [Crash { ..crash, is_permanent: true }]) == []

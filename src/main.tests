@@ -15,6 +15,7 @@ fn with_tool(scene: fn()) {
     ("bureau", bureau),
     ("payroll", payroll),
     ("single", "system c presumes-commit\nchange x c"),
+    ("at-sign", "system c@hq presumes-commit\nchange x c@hq"),
     ("empty", ""),
     ("broken", "\nchange hire a"),
   ]
@@ -225,6 +226,19 @@ test "--crash-rate adds to the crashes that were asked for" with scenarios {
   with_tool(() => {
     expect traced("payroll --kill bank@1 --crash-rate 50", "*** bank crashes for good ***").size
       == 1
+  })
+}
+
+test "--crash-rate covers the extra steps of a bad network" with scenarios {
+  with_tool(() => {
+    steps = traced("bureau --duplicate 100", ": ").size - 1  // Less the heading.
+    expect traced("bureau --duplicate 100 --crash-rate 100", "***").size == steps
+  })
+}
+
+test "a node's name may have an @" with scenarios {
+  with_tool(() => {
+    expect traced("at-sign --crash c@hq@3", "*** c@hq crashes ***").size == 1
   })
 }
 

@@ -15,6 +15,13 @@ test "about the given share of messages is lost" {
   expect 6800 < arrived < 7200
 }
 
+test "over many seeds, each copy of a late message takes every time from 2 to 60 ticks" {
+  position = each(0, 1)
+  faults = Faults { delay: 100, duplicate: 100 }
+  times = Set.of(List.filled_by(2000, seed => fate(faults, u64(seed))[position]))
+  expect times.keys().sorted() == List.filled_by(59, at => at + 2)
+}
+
 expect describe_fault([1]) is none
 expect describe_fault([]) == "lost"
 expect describe_fault([9]) == "takes 9 ticks"

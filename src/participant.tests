@@ -61,6 +61,11 @@ test "a system votes no once a crash or a timeout has ended its work" {
   expect system.receive(:prepare) == Effects { messages: said(:no) }
 }
 
+test "a repeated prepare gets the same vote, and no second record" {
+  var system = prepared(each(Role.presumes_abort, Role.presumes_commit))
+  expect system.receive(:prepare) == Effects { messages: said(:yes) }
+}
+
 test "a refusal writes nothing" {
   var system = Participant("a", :presumes_commit, refuses: true)
   expect system.receive(:prepare) == Effects { outcome: :abort, messages: said(:no) }

@@ -10,6 +10,27 @@ test "comments, blank lines, a byte-order mark and CR LF are ignored" {
   expect parse("") == Scenario {}
 }
 
+test "a change has each listed system's own form, and just its own refusals" (
+  drawn: List<(Role, Bool)>,
+) {
+  if drawn.is_empty() { return }
+  var systems = Map<Name, Role>(), refusers = Set<Name>(), declarations = "", refusals = ""
+  for index, (role, refuses) in drawn {
+    systems["s{index}"] = role
+    declarations.add("system s{index} {role.keyword}\n")
+    if refuses {
+      refusers.add("s{index}")
+      refusals.add("refuse x s{index}\n")
+    }
+  }
+
+  names = systems.keys().join(" ")
+  changes: Map<Text, Change> =
+    Map.of_pairs([("x", Change { members: systems, refusers }), ("y", Change { members: systems })])
+  expect parse("{declarations}change x {names}\nchange y {names}\n{refusals}")
+    == Scenario { systems, changes }
+}
+
 test "a mistake is reported with its line" {
   (line, message) = each(
     ("system a read-only", "there's already a system called a"),

@@ -284,11 +284,31 @@ test "random crashes come at about the given rate, and fall evenly on the nodes"
   }
 }
 
+test "a rate of 1 crashes a node after one step in a hundred" {
+  bureau = scenario.parse(payroll)
+  counts =
+    List.filled_by(100, seed => random_crashes(bureau, Conditions { seed: u64(seed) }, 1).size)
+  expect 55 < counts.sum() < 105
+}
+
 test "random crashes cover the steps that the run takes with its other faults" (seed: u64) {
   conditions = Conditions { faults: Faults { lose: 20, duplicate: 20 }, seed }
   steps = finished(one_change(), conditions).1
   expect random_crashes(one_change(), conditions, chance: 100).map(crash => Int(crash.after_step))
     == steps.map(step => step.number)
+}
+
+test "a repeated answer isn't a second presumption" {
+  // Every message comes twice, so c's lost commit gets it four answers.
+  faults = Faults { duplicate: 100 }
+  learns = finished(one_change("c"), Conditions { faults }).1
+      .first_where(step => step.node != :coordinator and step.effects.outcome is not none)
+      .map(step => step.number)
+    else panic("c never learns")
+  crashes: List<Crash> = [Crash { node: :system("c"), after_step: learns }]
+  steps = finished(one_change("c"), Conditions { faults, crashes }).1
+  expect steps.count(step => step.action is :receive(:request(_, :no_record))) == 4
+  expect steps.count(step => step.is_presumption()) == 1
 }
 
 // Heavier losses only make a run longer. test/run.sh tries the heaviest.

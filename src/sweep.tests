@@ -73,6 +73,15 @@ test "a sweep of depth 2 counts what plain loops over every pair of crashes do" 
   expect Sweep.of(bureau, gap, depth: 2) == Sweep { run_count: plans.size, endings: expected }
 }
 
+test "the summary puts each count in its own column" {
+  endings = Endings { committed: 1, aborted: 2, presumed_commit: 3, presumed_abort: 4 }
+  sweep = Sweep { run_count: 3, endings: Map.of_pairs([("x", endings)]) }
+  expect sweep.summarize().lines()[1..3] == [
+    "  CHANGE  COMMITTED  ABORTED  COMMITS PRESUMED  ABORTS PRESUMED",
+    "  x       1          2        3                 4",
+  ]
+}
+
 test "a sweep adds up the records that its runs leave" {
   // A sweep's own crashes never leave one. With a dead after its vote, the coordinator keeps its
   // initiation and commit records, and a keeps its prepared record.

@@ -155,8 +155,10 @@ pub fn Transaction.step(edit self, event: Event) -> Effects {
     @outcome is not none and @participants[name].applied == @outcome and result.outcome == @outcome
   }
 
-  // Recovery always gets the coordinator back to answering.
-  claim if event == :local(:coordinator, :recover) { @coordinator.stage != :crashed }
+  // The coordinator is running, except between a crash and its recovery.
+  claim (@coordinator.stage == :crashed)
+    == (event == :local(:coordinator, :crash)
+      or (old @coordinator.stage == :crashed and event != :local(:coordinator, :recover)))
 
   // Rule 4: the coordinator stops waiting for a system as soon as it has its acknowledgment.
   claim if event is :deliver(:reply(name, :acknowledgment)) and @coordinator.stage != :voting {

@@ -11,8 +11,8 @@
 1. A change is never committed in one system and aborted in another, and its outcome never changes.
 2. A change commits only if every system in it agreed.
 3. A system that asks about a forgotten change gets its true outcome.
-4. The coordinator keeps its record until everyone whose presumption would be wrong has
-   acknowledged the outcome, and it waits for nobody else.
+4. The coordinator keeps its record until it has received the acknowledgment of everyone whose
+   presumption would be wrong, and it waits for nobody else.
 5. A system that only reads never receives a second-phase message, and writes nothing to disk.
 6. Once the nodes are up and messages get through, every change ends and every record goes.
 7. The report lists every record that is left, with the reason that it is kept.
@@ -28,7 +28,7 @@
 - A system that hasn't been asked to vote gives up after 15 ticks. One that's in doubt asks every 15.
 - A crash loses a node's lazy writes, its unsent messages, and work that it hasn't voted on. The node
   restarts 25 ticks after its latest crash. A crash after step 0 comes before the run, and one after
-  a step that's never reached does nothing.
+  a step that's never reached does nothing. A later crash doesn't bring a killed node back.
 - A change waits to begin while the coordinator is down. If one of its systems is down, it aborts.
 - A run ends when nothing more can happen, so by then only a killed node is down. Retries that only a
   killed node could answer are left out.
@@ -36,6 +36,6 @@
   even if that step is the run's last.
 - `--crash-rate` covers only as many steps as the run would take without it, and `--lose` stops at
   99, so that every run ends.
-- A sweep's crashes may follow the same step, and may hit the same node. Each order is a run of its own.
+- A sweep's crashes may follow the same step, and may hit the same node. Each order counts as a run.
 - Discarding records isn't counted as a disk write. The coordinator's end record is.
 - A system or a change is declared above any line that names it, and no system is called coordinator.

@@ -50,28 +50,36 @@ that nobody forges a message.
 
 - No system commits a change that another aborts, and an outcome never changes.
 - A change commits only if every system voted yes.
-- A system that's in doubt asks when it times out or recovers. A running coordinator that has decided
-  answers every inquiry that reaches it, even about a change that it has forgotten. Any answer that
-  reaches the system, however late, makes it apply the true outcome.
-- Until the coordinator has received the acknowledgment of a system whose presumption would be wrong,
-  it has a record on disk that names that system. It waits for nobody else, and forgets the change
-  as soon as it has them all. Only a crash makes it collect them again.
+- A system that's in doubt asks when it times out or recovers. Once the vote is over, a running
+  coordinator answers every inquiry that reaches it, even about a change that it has forgotten. Any
+  answer that reaches a system in doubt, however late, makes it apply the true outcome.
+- Until the coordinator has received the acknowledgment of a system whose presumption would be
+  wrong, it has a record on disk that names that system. It waits for no other acknowledgment, and
+  forgets the change as soon as it has them all. Only a crash makes it collect them again.
 - A system that only reads is sent nothing but the request to vote, and writes nothing.
-- A node's records are just those that its steps list as forced, or as lazy and then flushed, and a
-  crash leaves it nothing else. No write is listed twice, unless a crash lost it.
-- A writer's yes, the coordinator's commit, and a prepared system's acknowledgment are each sent only
-  once their record is on disk.
-- The list of kept records has every record that those writes leave on disk and no other, each with
-  a reason that's true.
+- A node has just the records that it listed as forced, until one that ends the change is forced or
+  flushed. A crash leaves it nothing else. No write is listed twice, unless a crash lost it.
+- A writer's yes, the coordinator's commit, and a prepared system's acknowledgment are each sent
+  only once their record is on disk.
+- The list of kept records has every record that those writes leave on disk, and no other. Each
+  comes with a reason that fits the node's state.
 
-The nodes' rules are in src/coordinator.stet and src/participant.stet. src/transaction.stet joins
-them. It, src/safety.stet and src/disks.stet state what's proved. That the simulator only delivers messages that a
-node produced is checked on every delivery.
+The nodes' rules are in src/coordinator.stet and src/participant.stet, and src/transaction.stet
+joins them. The claims are there, and in src/safety.stet, src/disks.stet and src/retention.stet.
+
+The proofs stop at one change, and at what a node does about one event. They don't say that a
+message ever arrives or that a timer fires. Of the simulator, which chooses the events, just one
+thing is proved: when a run is over, every node is up or else down for good. That it only delivers
+messages that a node produced is checked on every delivery.
 
 ## What's only tested
 
 - Once the faults stop, every change ends and every record goes. This is tried from every state that
-  two systems can reach, and on random runs of more.
+  two systems can reach, and on random runs of more. If nodes are killed, only those that wait for
+  them are left unfinished.
 - With no faults and no refusal, a change commits.
-- The reported writes, records and reasons, the simulator's timing, the scenario reader and the
-  command line.
+- The simulator passes on each write and message that a node lists, at the ticks that NOTES.md
+  gives, and a node that's down does nothing. Random runs are checked against a timetable and a
+  model of the disks.
+- The report's adding up and wording, the trace, the sweep's runs and counts, the rates of random
+  faults, the scenario reader and the command line.

@@ -190,6 +190,15 @@ fn traced(arguments: Str, phrase: Str) -> List<Text> {
   lines.map(line => Text(line))
 }
 
+test "an acknowledgment that arrives just as the coordinator restarts counts" with scenarios {
+  with_tool(() => {
+    expect traced("single --delay 50 --seed 10 --crash coordinator@9", " 45  x: ")[..2] == [
+      "  10    45  x: coordinator recovers from its log",
+      "  11    45  x: coordinator receives acknowledgment from c, buffers [end]",
+    ]
+  })
+}
+
 test "the changes begin --gap ticks apart" with scenarios {
   (option, tick) = each(("", "20"), ("--gap 0", "0"), ("--gap 7", "7"))
   with_tool(() => {

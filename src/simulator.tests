@@ -37,7 +37,11 @@ test "changes end the same way whether or not they overlap" (gap: u32) {
 }
 
 // A model of one node's log for one change, built only from the writes that the steps report.
-data ModelLog { disk: List<Text> = [], buffer: List<Text> = [] }
+data ModelLog {
+  disk: List<Text> = [],
+  buffer: List<Text> = [],
+  is_unread: Bool = false,  // A crash left it a record, which the node has yet to recover.
+}
 
 fn ModelLog.kept(self, node: Node) -> List<Text> {
   is_over = if node == :coordinator { @disk.has("end") } else { @disk.size > 1 }
@@ -145,7 +149,17 @@ fn audit(scenario: Scenario, conditions: Conditions) {
       }
     }
 
+    // A node does nothing until it has recovered each record that a crash left it, once.
+    if step.action is not :recover | :miss(_) {
+      expect not logs.any((key, other) => key.1 == step.node and other.is_unread)
+    }
+
     edit log = logs.get_or_insert((step.change, step.node), ModelLog {})
+    if step.action == :recover {
+      expect log.is_unread
+      log.is_unread = false
+    }
+
     if step.action == :flush { log.disk += replace(edit log.buffer, []) }
     for write in step.effects.writes {
       match write {
@@ -156,7 +170,10 @@ fn audit(scenario: Scenario, conditions: Conditions) {
 
     for crash in step.crashes {
       for change, _ in scenario.changes {
-        if edit logs.get((change, crash.node)) is some(lost) { lost.buffer.clear() }
+        if edit logs.get((change, crash.node)) is some(lost) {
+          lost.buffer.clear()
+          lost.is_unread = not lost.kept(crash.node).is_empty()
+        }
       }
     }
 
@@ -169,6 +186,7 @@ fn audit(scenario: Scenario, conditions: Conditions) {
   }
 
   expect timetable.due == []
+  expect logs.all((key, log) => not log.is_unread or timetable.killed.has(key.1))
   for node in scenario.nodes() {
     expect simulator.is_up(node) == not timetable.killed.has(node)
   }

@@ -254,7 +254,14 @@ fn Simulator.set_timer(edit self, node: Node, change: Text) {
 }
 
 fn Simulator.schedule(edit self, delay: Ticks, node: Node, change: Text, action: Action) {
-  @agenda.add(delay, Task { node, change, action, crash_count: @machines[node].crash_count })
+  task = Task { node, change, action, crash_count: @machines[node].crash_count }
+  @agenda.add(delay, rank(action), task)
+}
+
+// What comes first within a tick. A node that restarts has to read its log before it acts.
+table rank(action: Action) -> Int {
+  :recover => 0
+  else     => 1
 }
 
 fn recipient(message: Message) -> Node {

@@ -5,7 +5,11 @@ pub type Ticks = Int
 
 type Entry<T> { due: Ticks, rank: Int, order: Int, item: T }
 
-pub type Agenda<T> { pub readonly now: Ticks = 0, entries: Heap<Entry<T>>, added: Int = 0 }
+pub type Agenda<T> {
+  pub readonly now: Ticks = 0,
+  pub readonly added: Int = 0,  // How many items it has ever held.
+  entries: Heap<Entry<T>>,
+}
 
 pub fn Agenda.new<T>() -> Agenda<T> { Agenda { entries: Heap() } }
 

@@ -348,3 +348,25 @@ test "the rules hold as overlapping changes meet a bad network and crashes" (
     crashes: random_crashes(bureau, conditions, crash_rate),
   })
 }
+
+test "a run's work is in proportion to its steps and crashes" (
+  crash_rate: network.Percent,
+  is_killed: Bool,
+  gap: u8,
+  seed: u64,
+) {
+  set_time_limit(120s)
+  var bureau = one_change()
+  for number in 1..200 { bureau.changes["x{number}"] = copy bureau.changes["x"] }
+
+  // With c dead, the coordinator's records pile up.
+  killed = Crash { node: :system("c"), after_step: 0, is_permanent: true }
+  chosen = Conditions { gap, crashes: if is_killed { [killed] } else { [] }, seed }
+  crashes = chosen.crashes + random_crashes(bureau, chosen, crash_rate)
+  var simulator = Simulator(bureau, Conditions { ..chosen, crashes })
+  simulator.run(_ => {})
+
+  // No step or crash has reason to schedule more than a beginning does: four timers, three
+  // prepares and the next change.
+  expect simulator.agenda.added <= 8 * (simulator.step_count + crashes.size)
+}

@@ -30,7 +30,8 @@
   restarts 25 ticks after its latest crash. A crash after step 0 comes before the run, and one after
   a step that's never reached does nothing. A later crash doesn't bring a killed node back.
 - A node that restarts recovers all of its records before anything else happens in that tick.
-- A change waits to begin while the coordinator is down. If one of its systems is down, it aborts.
+- Changes begin in the scenario's order, ahead of their tick's messages, timeouts and flushes. One
+  waits while the coordinator is down. If one of its systems is down, it aborts.
 - A run ends when nothing more can happen, so by then only a killed node is down. Retries that only a
   killed node could answer are left out.
 - `--stop` reports the moment right after its step. A node that has yet to restart is "(down)" there,

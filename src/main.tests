@@ -208,6 +208,13 @@ test "the changes begin --gap ticks apart" with scenarios {
   })
 }
 
+test "a change that waits for the coordinator isn't overtaken by a later one" with scenarios {
+  with_tool(() => {
+    begins = traced("bureau --gap 25 --crash coordinator@0", "begins")
+    expect begins[0].contains("25  hire: ") and begins[1].contains("25  pay: ")
+  })
+}
+
 test "each network option brings on its own fault, and no other" with scenarios {
   with_tool(() => {
     expect traced("single", " sends ").all(line => not line.contains(","))

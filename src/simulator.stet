@@ -84,6 +84,7 @@ pub type Simulator {
   pub readonly transactions: Map<Text, Transaction> = Map(),  // The changes that have begun.
   pub readonly step_count: Int = 0,
   agenda: Agenda<Task>,
+  upcoming: Deque<(Ticks, Text)> = Deque(),  // The changes that aren't on the agenda yet, and when.
   network: Network,
   machines: Map<Node, Machine>,
   crashes: Map<Int, List<Crash>> = Map(),  // By the step that they follow.
@@ -94,9 +95,10 @@ pub fn Simulator.new(scenario: Scenario, conditions: Conditions) -> Simulator {
   network = Network(conditions.faults, conditions.seed)
   var simulator = Simulator { scenario, agenda: Agenda.new(), network, machines }
   for index, change in scenario.changes.keys() {
-    simulator.schedule(index * conditions.gap, :coordinator, change, :begin)
+    simulator.upcoming.push_back((index * conditions.gap, change))
   }
 
+  simulator.schedule_next_change()
   for crash in conditions.crashes {
     simulator.crashes.get_or_insert(crash.after_step, []).push(crash)
   }
@@ -224,7 +226,14 @@ fn Simulator.begin(edit self, name: Text) -> Effects {
     }
   }
 
+  @schedule_next_change()
   effects
+}
+
+// The agenda holds one change at a time, so a crash puts off just that one, and the rest follow it.
+fn Simulator.schedule_next_change(edit self) {
+  (planned, change) = @upcoming.pop_front() else return
+  @schedule(max(planned - @agenda.now, 0), :coordinator, change, :begin)
 }
 
 fn Simulator.apply(edit self, change: Text, event: Event) -> Effects {
@@ -261,7 +270,8 @@ fn Simulator.schedule(edit self, delay: Ticks, node: Node, change: Text, action:
 // What comes first within a tick. A node that restarts has to read its log before it acts.
 table rank(action: Action) -> Int {
   :recover => 0
-  else     => 1
+  :begin   => 1
+  else     => 2
 }
 
 fn recipient(message: Message) -> Node {

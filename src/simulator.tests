@@ -53,6 +53,7 @@ fn ModelLog.kept(self, node: Node) -> List<Text> {
 data Timetable {
   restarts: Map<Node, Ticks> = Map(),  // For each node that has crashed.
   killed: Set<Node> = Set(),
+  begun_count: Int = 0,
   timers: Map<(Node, Text), Ticks> = Map(),  // When each was last set.
   due: List<Due> = [],
 }
@@ -74,7 +75,9 @@ fn Timetable.check(edit self, step: Step, scenario: Scenario, gap: u32) {
 
   match action {
     :begin => {
-      planned = Int(gap) * (scenario.changes.keys().find(change) else panic("an unknown change"))
+      expect scenario.changes.keys().find(change) == @begun_count
+      planned = Int(gap) * @begun_count
+      @begun_count += 1
       expect time == planned or (time > planned and time == @restarts.get(node))
       @timers[(node, change)] = time
       for name, _ in scenario.changes[change].members { @timers[(:system(name), change)] = time }

@@ -76,7 +76,8 @@ data Task { node: Node, change: Text, action: Action, crash_count: Int }
 data Machine {
   up_from: Ticks? = 0,  // This is none once it's down for good.
   crash_count: Int = 0,
-  open: List<Text> = [],  // The changes that a crash could still affect.
+  open: List<Text> = [],          // The changes that a crash could still affect.
+  unread: Deque<Text> = Deque(),  // The changes whose records it has yet to recover.
 }
 
 pub type Simulator {
@@ -148,10 +149,7 @@ fn Simulator.perform(edit self, take task: Task) -> Step? {
     }
     :receive(message) => @apply(change, :deliver(message))
     :miss(_) => Effects {}
-    :recover => {
-      @set_timer(node, change)
-      @apply(change, :local(node, :recover))
-    }
+    :recover => @recover(node)
     :time_out => {
       if not @is_waiting(node, change) { return none }
       @set_timer(node, change)
@@ -194,16 +192,31 @@ fn Simulator.crash(edit self, node: Node, is_permanent: Bool) {
   if @is_dead(node) { return }
   @machines[node].crash_count += 1
   @machines[node].up_from = if is_permanent { none } else { @agenda.now + downtime }
-  for change in replace(edit @machines[node].open, []) {
+  open = replace(edit @machines[node].open, [])
+  for change in reverse open {
     _ = @apply(change, :local(node, :crash))
     if @transactions[change].has_record(node) {
-      @machines[node].open.push(change)
-      if not is_permanent { @schedule(downtime, node, change, :recover) }
+      @machines[node].unread.push_front(change)
     } else {
       // With no record to read, recovery takes no step: the change is simply forgotten.
       _ = @apply(change, :local(node, :recover))
     }
   }
+
+  if not is_permanent { @schedule_recovery(downtime, node) }
+}
+
+// The agenda holds one of a node's records at a time, so a further crash puts off just that one.
+fn Simulator.schedule_recovery(edit self, delay: Ticks, node: Node) {
+  if @machines[node].unread.first() is some(change) { @schedule(delay, node, change, :recover) }
+}
+
+fn Simulator.recover(edit self, node: Node) -> Effects {
+  change = @machines[node].unread.pop_front() else panic("only an unread record is scheduled")
+  @machines[node].open.push(change)
+  @schedule_recovery(0, node)
+  @set_timer(node, change)
+  @apply(change, :local(node, :recover))
 }
 
 pub fn Simulator.is_up(self, node: Node) -> Bool {
@@ -264,14 +277,15 @@ fn Simulator.set_timer(edit self, node: Node, change: Text) {
 
 fn Simulator.schedule(edit self, delay: Ticks, node: Node, change: Text, action: Action) {
   task = Task { node, change, action, crash_count: @machines[node].crash_count }
-  @agenda.add(delay, rank(action), task)
+  @agenda.add(delay, rank(action, delay), task)
 }
 
 // What comes first within a tick. A node that restarts has to read its log before it acts.
-table rank(action: Action) -> Int {
-  :recover => 0
-  :begin   => 1
-  else     => 2
+table rank(action: Action, delay: Ticks) -> Int {
+  :recover | 0 => 0  // The rest of a log that's being read.
+  :recover | _ => 1
+  :begin   | _ => 2
+  _        | _ => 3
 }
 
 fn recipient(message: Message) -> Node {

@@ -352,19 +352,10 @@ test "the rules hold as overlapping changes meet a bad network and crashes" (
   })
 }
 
-test "a run's work is in proportion to its steps and crashes" (
-  crash_rate: network.Percent,
-  is_killed: Bool,
-  gap: u8,
-  seed: u64,
-) {
-  set_time_limit(120s)
+// Runs 200 changes, with these crashes and random ones.
+fn expect_work_in_proportion(chosen: Conditions, crash_rate: network.Percent) {
   var bureau = one_change()
   for number in 1..200 { bureau.changes["x{number}"] = copy bureau.changes["x"] }
-
-  // With c dead, the coordinator's records pile up.
-  killed = Crash { node: :system("c"), after_step: 0, is_permanent: true }
-  chosen = Conditions { gap, crashes: if is_killed { [killed] } else { [] }, seed }
   crashes = chosen.crashes + random_crashes(bureau, chosen, crash_rate)
   var simulator = Simulator(bureau, Conditions { ..chosen, crashes })
   simulator.run(_ => {})
@@ -372,4 +363,24 @@ test "a run's work is in proportion to its steps and crashes" (
   // No step or crash has reason to schedule more than a beginning does: four timers, three
   // prepares and the next change.
   expect simulator.agenda.added <= 8 * (simulator.step_count + crashes.size)
+}
+
+test "a run's work is in proportion to its steps and crashes" (
+  crash_rate: network.Percent,
+  is_killed: Bool,
+  gap: u8,
+  seed: u64,
+) {
+  set_time_limit(120s)
+
+  // With c dead, the coordinator's records pile up.
+  killed = Crash { node: :system("c"), after_step: 0, is_permanent: true }
+  crashes: List<Crash> = if is_killed { [killed] } else { [] }
+  expect_work_in_proportion(Conditions { gap, crashes, seed }, crash_rate)
+}
+
+test "a node with many records can crash after every step at little cost" {
+  // The first 200 steps each force an initiation record.
+  crashes = List.filled_by(1000, at => Crash { node: :coordinator, after_step: 200 + at })
+  expect_work_in_proportion(Conditions { gap: 0, crashes }, crash_rate: 0)
 }

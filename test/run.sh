@@ -22,8 +22,8 @@ grep -Eq '^  coordinator +40000 +20000$' out
 expect_to_settle large --gap 1 --lose 5 --delay 5 --duplicate 5 --crash-rate 1
 [ "$(grep -Ec 'a committed, c committed|a aborted, c aborted' out)" = 20000 ]
 
-# Crashes mustn't slow a large run down. Each of these takes about a second or less. In the first,
-# changes pile up behind the coordinator, and in the second, nodes crash with many records to read.
+# Crashes mustn't slow a large run down. Each of these takes a few seconds at most, though changes
+# pile up behind the coordinator.
 bureau 50000 > larger
 for options in "--crash-rate 100" "--gap 0 --crash-rate 10"; do
   timeout 30 "$PROGRAM" run larger $options > out || { echo "failed or too slow: $options"; exit 1; }

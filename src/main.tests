@@ -152,6 +152,16 @@ test "a dead system holds up a commit record only if it would presume abort" wit
   })
 }
 
+test "a system isn't blamed for an acknowledgment that the coordinator lost" with scenarios {
+  // ledger's acknowledgment arrives in step 19, and the crash loses the end record.
+  reason =
+    "since the coordinator's crash, commit not acknowledged by ledger, who would presume abort"
+  with_tool(() => {
+    expect run_command("run payroll --kill ledger@19 --crash coordinator@19").stdout
+      .contains("coordinator  commit      {reason}\n")
+  })
+}
+
 test "a crashed node is reported down only if the run is stopped before it restarts"
     with scenarios {
   // The run has 80 steps. bank has no record to recover, so its restart isn't one of them.

@@ -37,6 +37,7 @@ spec fn is_true(reason: Reason, node: Node, transaction: Transaction) -> Bool {
       and every name: Name { names.has(name) == coordinator.awaited.has(name) }
     (:coordinator, :awaits_acknowledgments(outcome, names)) => transaction.outcome == outcome
       and not names.is_empty()
+      and (every name in names { not transaction.is_acknowledged_by(name) })
       and every name: Name { names.has(name) == coordinator.awaited.has(name) }
     (:coordinator, :awaits_recovery) => coordinator.stage == :crashed
     (:coordinator, :awaits_end_flush) =>

@@ -82,6 +82,9 @@ pub proof fn readers_are_left_alone(transaction: Transaction, name: Name, reques
   claim not transaction.participants[name].has_record()
 }
 
+// Whether the coordinator has ever received this system's acknowledgment.
+pub spec fn Transaction.is_acknowledged_by(self, name: Name) -> Bool { @acknowledged.has(name) }
+
 spec fn is_named(record: Set<Name>?, name: Name) -> Bool {
   record is some(names) and names.has(name)
 }

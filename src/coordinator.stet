@@ -22,6 +22,8 @@ pub type Coordinator {
   pub readonly stage: Stage,
   pub readonly members: Map<Name, Role> = Map(),
   pub readonly awaited: Set<Name> = Set(),
+  // Whether it took the second phase up from its log, and so may await a system a second time.
+  pub readonly has_resumed: Bool = false,
 }
 
 pub fn Coordinator.begin(members: Map<Name, Role>) -> (Coordinator, Effects) {
@@ -82,7 +84,7 @@ pub fn Coordinator.recover(edit self) -> Effects {
 }
 
 fn Coordinator.resume(edit self, outcome: Outcome, named: Set<Name>) -> Effects {
-  (@stage, @awaited) = (:completing(outcome), named)
+  (@stage, @awaited, @has_resumed) = (:completing(outcome), named, true)
   Effects { writes: @forget_if_done(), messages: tell(named.keys(), :decision(outcome)) }
 }
 

@@ -7,6 +7,7 @@ import ./transaction { Node, Transaction }
 pub type Reason =
   | awaits_votes(List<Name>)
   | awaits_acknowledgments(Outcome, List<Name>)
+  | awaits_acknowledgments_again(Outcome, List<Name>)  // A crash lost any that had come.
   | awaits_recovery
   | awaits_end_flush
   | in_doubt
@@ -39,6 +40,10 @@ spec fn is_true(reason: Reason, node: Node, transaction: Transaction) -> Bool {
       and not names.is_empty()
       and (every name in names { not transaction.is_acknowledged_by(name) })
       and every name: Name { names.has(name) == coordinator.awaited.has(name) }
+    (:coordinator, :awaits_acknowledgments_again(outcome, names)) => transaction.outcome == outcome
+      and not names.is_empty()
+      and coordinator.has_resumed
+      and every name: Name { names.has(name) == coordinator.awaited.has(name) }
     (:coordinator, :awaits_recovery) => coordinator.stage == :crashed
     (:coordinator, :awaits_end_flush) =>
       coordinator.awaited.is_empty() and transaction.buffers(node, :end)
@@ -59,6 +64,8 @@ fn kept_by_coordinator(coordinator: Coordinator) -> List<Kept> {
   awaited = coordinator.awaited.keys().sorted()
   reason: Reason = match coordinator.stage {
     :voting => :awaits_votes(awaited)
+    :completing(outcome) if coordinator.has_resumed =>
+      :awaits_acknowledgments_again(outcome, awaited)
     :completing(outcome) => :awaits_acknowledgments(outcome, awaited)
     :crashed => :awaits_recovery
     :forgotten => :awaits_end_flush
@@ -80,13 +87,17 @@ fn kept_by_system(system: Participant) -> Kept? {
 pub fn Reason.explain(self) -> Text {
   match self {
     :awaits_votes(names) => "no vote yet from {names.join(", ")}, and a crash now has to abort"
-    :awaits_acknowledgments(outcome, names) => {
-      presumed = if outcome == :commit { "abort" } else { "commit" }
-      "{outcome.name} not acknowledged by {names.join(", ")}, who would presume {presumed}"
-    }
+    :awaits_acknowledgments(outcome, names) => unacknowledged(outcome, names)
+    :awaits_acknowledgments_again(outcome, names) =>
+      "since the coordinator's crash, {unacknowledged(outcome, names)}"
     :awaits_recovery => "the coordinator crashed, and needs it to finish the change"
     :awaits_end_flush => "nobody is awaited, but the end record isn't flushed yet"
     :in_doubt => "it promised to commit if told, and doesn't know the outcome"
     :awaits_outcome_flush => "it knows the outcome, but that record isn't flushed yet"
   }
+}
+
+fn unacknowledged(outcome: Outcome, names: [Name]) -> Text {
+  presumed = if outcome == :commit { "abort" } else { "commit" }
+  "{outcome.name} not acknowledged by {names.join(", ")}, who would presume {presumed}"
 }

@@ -35,6 +35,14 @@ test "an initiation record is kept through the vote, a crash and the abort" {
   expect kept(transaction)
     == ["coordinator initiation: the coordinator crashed, and needs it to finish the change"]
   _ = transaction.step(:local(:coordinator, :recover))
+  expect kept(transaction) == [
+    "coordinator initiation: since the coordinator's crash, abort not acknowledged by c, who would presume commit",
+  ]
+}
+
+test "with no crash, an abort's reason doesn't speak of one" {
+  var transaction = begun("c")
+  _ = transaction.step(:local(:coordinator, :time_out))
   expect kept(transaction)
     == ["coordinator initiation: abort not acknowledged by c, who would presume commit"]
 }

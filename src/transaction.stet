@@ -44,6 +44,12 @@ pub type Transaction {
   claim every name: Name {
     if @acknowledged.has(name) { @sent.has(:reply(name, :acknowledgment)) }
   }
+  claim every name: Name {
+    if @sent.has(:reply(name, :acknowledgment)) { @outcome is not none }
+  }
+  claim every name in @coordinator.awaited {
+    @coordinator.has_resumed or not @acknowledged.has(name)
+  }
   claim every name, system in @participants {
     is_looked_after(system, @coordinator, @sent, @acknowledged.has(name), @outcome)
   }
@@ -60,7 +66,7 @@ pub type Transaction {
 
 // Every member starts with its work done in memory. Those in `refusers` will vote no.
 pub fn Transaction.begin(members: Map<Name, Role>, refusers: Set<Name>) -> (Transaction, Effects) {
-  claim result.0.outcome is none
+  claim result.0.outcome is none and not result.0.coordinator.has_resumed
   claim every name: Name { not result.0.acknowledged.has(name) }
   claim identical(result.0.disks, Disks.blank().with_writes(:coordinator, result.1.writes))
   claim result.1.writes.size <= 1
@@ -170,6 +176,11 @@ pub fn Transaction.step(edit self, event: Event) -> Effects {
     every name in @coordinator.awaited { (old @coordinator.awaited).has(name) }
   }
 
+  // It only counts as having resumed once it has crashed.
+  claim if @coordinator.has_resumed {
+    old @coordinator.has_resumed or old @coordinator.stage == :crashed
+  }
+
   // The disks change by just the writes that the step lists, and no write is counted twice.
   claim identical(@disks, (old @disks).after(event, result.writes))
   claim every write in result.writes {
@@ -225,6 +236,26 @@ fn Transaction.deliver_reply(edit self, name: Name, reply: Reply) -> Effects {
   )
 
   effects = @coordinator.receive(name, reply)
+  prove every message in effects.messages { @participants.has(message.system()) }
+  prove every message in effects.messages {
+    message is :request(to, _) and @participants[to].role != :read_only
+  }
+
+  prove every message in effects.messages {
+    if message is :request(_, :decision(outcome)) { outcome == (effects.outcome else @outcome) }
+  }
+
+  prove every message in effects.messages {
+    if message is :request(to, :no_record) {
+      to == name and effects.outcome is none and @coordinator.stage == :forgotten
+    }
+  }
+
+  prove effects.outcome is none or @outcome is none
+  prove if effects.outcome == :commit {
+    every voter, _ in @participants { @sent.has(:reply(voter, :yes)) }
+  }
+
   @disks = proof_only(@disks.after(:deliver(:reply(name, reply)), effects.writes))
   @outcome = effects.outcome else @outcome
   @sent.extend(effects.messages)

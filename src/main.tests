@@ -275,6 +275,19 @@ test "a later --crash doesn't undo a --kill" with scenarios {
   })
 }
 
+test "the trace shows a crash that comes before the run" with scenarios {
+  with_tool(() => {
+    expect run_command("run single --trace --kill c@0").stdout.lines()[1]
+      == "            *** c crashes for good ***"
+  })
+}
+
+test "the trace doesn't show a killed node crashing again" with scenarios {
+  with_tool(() => {
+    expect traced("single --kill c@1 --crash c@2", "***").size == 1
+  })
+}
+
 test "the seed is 1 unless another is given" with scenarios {
   with_tool(() => {
     expect traced("bureau --delay 100", "") == traced("bureau --delay 100 --seed 1", "")

@@ -288,6 +288,31 @@ test "the trace doesn't show a killed node crashing again" with scenarios {
   })
 }
 
+type NodeIndex = Int where 0 <= it < 4
+type EarlyStep = Int where 0 <= it <= 4
+
+test "the trace shows just the crashes that happen, each after its step" (
+  drawn: List<(EarlyStep, Bool, NodeIndex)>,
+) with scenarios {
+  var options = "", planned = List<(Int, Text)>(), killed = Set<Text>()
+  for (step, is_kill, index) in drawn.sorted() {
+    node = ["coordinator", "a", "c", "r"][index]
+    options.add(" --{if is_kill { "kill" } else { "crash" }} {node}@{step}")
+    if killed.has(node) { continue }
+    planned.push((step, "*** {node} crashes{if is_kill { " for good" } else { "" }} ***"))
+    if is_kill { killed.add(node) }
+  }
+
+  with_tool(() => {
+    var reached = 0, shown = List<(Int, Text)>()
+    for line in traced("bureau{options}", "")[1..] {
+      if line.contains("***") { shown.push((reached, Text(line.trim()))) } else { reached += 1 }
+    }
+
+    expect shown == planned.filter(crash => crash.0 <= reached)
+  })
+}
+
 test "the seed is 1 unless another is given" with scenarios {
   with_tool(() => {
     expect traced("bureau --delay 100", "") == traced("bureau --delay 100 --seed 1", "")

@@ -28,7 +28,7 @@
 - A system that hasn't been asked to vote gives up after 15 ticks. One that's in doubt asks every 15.
 - A crash loses a node's lazy writes, its unsent messages, and work that it hasn't voted on. The node
   restarts 25 ticks after its latest crash. A crash after step 0 comes before the run, and one after
-  a step that's never reached does nothing. A later crash doesn't bring a killed node back.
+  a step that's never reached does nothing. So does one of a node that's been killed.
 - A node that restarts recovers all of its records before anything else happens in that tick.
 - Changes begin in the scenario's order, ahead of their tick's messages, timeouts and flushes. One
   waits while the coordinator is down. If one of its systems is down, it aborts.

@@ -74,7 +74,10 @@ fn load(file: cli.File) -> Scenario {
 
 fn run(scenario: Scenario, options: RunOptions) -> Text {
   var simulator = Simulator(scenario, read_conditions(scenario, options)), tally = Tally()
-  if options.trace { Console.print(trace.heading) }
+  if options.trace {
+    Console.print(trace.opening(simulator.early_crashes).join("\n"))
+  }
+
   while simulator.step_count != options.stop and simulator.advance() is some(step) {
     tally.add(step)
     if options.trace { Console.print(trace.narrate(step).join("\n")) }

@@ -84,6 +84,7 @@ pub type Simulator {
   pub readonly scenario: Scenario,
   pub readonly transactions: Map<Text, Transaction> = Map(),  // The changes that have begun.
   pub readonly step_count: Int = 0,
+  pub readonly early_crashes: List<Crash> = [],  // Those that came before the first step.
   agenda: Agenda<Task>,
   upcoming: Deque<(Ticks, Text)> = Deque(),  // The changes that aren't on the agenda yet, and when.
   network: Network,
@@ -104,7 +105,7 @@ pub fn Simulator.new(scenario: Scenario, conditions: Conditions) -> Simulator {
     simulator.crashes.get_or_insert(crash.after_step, []).push(crash)
   }
 
-  _ = simulator.crash_as_planned()
+  simulator.early_crashes = simulator.crash_as_planned()
   simulator
 }
 
@@ -181,15 +182,21 @@ fn Simulator.admit(edit self, task: Task) -> Action? {
   }
 }
 
+// Returns the crashes that happen. A killed node can't crash again.
 fn Simulator.crash_as_planned(edit self) -> List<Crash> {
   due = @crashes.swap_remove(@step_count) else return []
-  for crash in due { @crash(crash.node, crash.is_permanent) }
-  due
+  var happened = List<Crash>()
+  for crash in due {
+    if @is_dead(crash.node) { continue }
+    @crash(crash.node, crash.is_permanent)
+    happened.push(crash)
+  }
+
+  happened
 }
 
 // Crashing a node that's already down keeps it down for longer.
 fn Simulator.crash(edit self, node: Node, is_permanent: Bool) {
-  if @is_dead(node) { return }
   @machines[node].crash_count += 1
   @machines[node].up_from = if is_permanent { none } else { @agenda.now + downtime }
   open = replace(edit @machines[node].open, [])

@@ -68,6 +68,18 @@ fn Timetable.crash(edit self, crash: Crash, time: Ticks) {
   @due.retain(due => due.node != crash.node or due.action is :receive(_))
 }
 
+// Every planned crash happens, unless its node was killed first.
+fn Timetable.crashes_after(self, step: Int, planned: [Crash]) -> List<Crash> {
+  var crashes = List<Crash>()
+  for crash in planned {
+    is_dead = @killed.has(crash.node)
+      or crashes.any(earlier => earlier.node == crash.node and earlier.is_permanent)
+    if crash.after_step == step and not is_dead { crashes.push(crash) }
+  }
+
+  crashes
+}
+
 fn Timetable.check(edit self, step: Step, scenario: Scenario, gap: u32) {
   Step { time, node, change, action, .. } = step
   is_down = @killed.has(node) or time < (@restarts.get(node) else 0)
@@ -126,7 +138,7 @@ fn audit(scenario: Scenario, conditions: Conditions) {
   }
 
   while simulator.advance() is some(step) {
-    expect step.crashes == conditions.crashes.filter(crash => crash.after_step == step.number)
+    expect step.crashes == timetable.crashes_after(step.number, conditions.crashes)
     timetable.check(step, scenario, conditions.gap)
     members = scenario.changes[step.change].members
     if step.action is :receive(message) { received.add((step.change, message)) }

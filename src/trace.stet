@@ -1,9 +1,13 @@
 // Puts a step into words.
 import ./network
 import ./protocol { Message, Request }
-import ./simulator { Action, Step }
+import ./simulator { Action, Crash, Step }
 
-pub const heading = "STEP  TICK  CHANGE: EVENT"
+// Returns the heading, and a line for each crash that comes before the first step.
+pub fn opening(crashes: [Crash]) -> List<Text> {
+  heading: List<Text> = ["STEP  TICK  CHANGE: EVENT"]
+  heading + describe_crashes(crashes, indent: "STEP  TICK".size)
+}
 
 // Returns a line for the step, and one for each crash that follows it.
 pub fn narrate(step: Step) -> List<Text> {
@@ -32,13 +36,15 @@ pub fn narrate(step: Step) -> List<Text> {
   }
 
   position = "{"{step.number}".pad_start(4)}  {"{step.time}".pad_start(4)}"
-  var lines: List<Text> = ["{position}  {step.change}: {step.node.name()} {phrases.join(", ")}"]
-  for crash in step.crashes {
-    fate = if crash.is_permanent { "crashes for good" } else { "crashes" }
-    lines.push("{" ".repeat(position.size)}  *** {crash.node.name()} {fate} ***")
-  }
+  line: List<Text> = ["{position}  {step.change}: {step.node.name()} {phrases.join(", ")}"]
+  line + describe_crashes(step.crashes, indent: position.size)
+}
 
-  lines
+fn describe_crashes(crashes: [Crash], indent: Size) -> List<Text> {
+  crashes.map(crash => {
+    fate = if crash.is_permanent { "crashes for good" } else { "crashes" }
+    "{" ".repeat(indent)}  *** {crash.node.name()} {fate} ***"
+  })
 }
 
 fn describe(action: Action) -> Text {

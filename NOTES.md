@@ -29,7 +29,7 @@
 - A crash loses a node's lazy writes, its unsent messages, and work that it hasn't voted on. The node
   restarts 25 ticks after its latest crash. A crash after step 0 comes before the run, and one after
   a step that's never reached does nothing. So does one of a node that's been killed.
-- A node that restarts recovers all of its records before anything else happens in that tick.
+- A node that restarts recovers all of its records, oldest first, before the tick's other steps.
 - Changes begin in the scenario's order, ahead of their tick's messages, timeouts and flushes. One
   waits while the coordinator is down. If one of its systems is down, it aborts.
 - A run ends when nothing more can happen, so by then only a killed node is down. Retries that only a

@@ -54,6 +54,7 @@ data Timetable {
   restarts: Map<Node, Ticks> = Map(),  // For each node that has crashed.
   killed: Set<Node> = Set(),
   begun_count: Int = 0,
+  latest: (Ticks, Int) = (0, 0),             // The last step's tick, and its turn within that tick.
   timers: Map<(Node, Text), Ticks> = Map(),  // When each was last set.
   due: List<Due> = [],
 }
@@ -84,6 +85,10 @@ fn Timetable.check(edit self, step: Step, scenario: Scenario, gap: u32) {
   Step { time, node, change, action, .. } = step
   is_down = @killed.has(node) or time < (@restarts.get(node) else 0)
   expect is_down == (action is :miss(_))
+
+  turn = if action == :recover { 0 } else if action == :begin { 1 } else { 2 }
+  expect @latest <= (time, turn)
+  @latest = (time, turn)
 
   match action {
     :begin => {
@@ -292,6 +297,18 @@ test "a dead system doesn't stop the coordinator repeating its decision to a liv
   ]
   simulator = finished(bureau, Conditions { crashes }).0
   expect simulator.transactions["x"].coordinator.awaited.keys() == ["a"]
+}
+
+test "nodes that restart together take turns to recover all their records, oldest first" {
+  bureau = scenario.parse("system c presumes-commit\nchange x c\nchange y c")
+  crashes: List<Crash> = [
+    Crash { node: :system("c"), after_step: 6 },
+    Crash { node: :coordinator, after_step: 6 },
+  ]
+  recoveries = finished(bureau, Conditions { gap: 0, crashes }).1
+    .filter(step => step.action == :recover)
+    .map(step => "{step.node.name()} {step.change}")
+  expect recoveries == ["c x", "c y", "coordinator x", "coordinator y"]
 }
 
 test "a later crash doesn't bring a killed node back" {

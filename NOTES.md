@@ -6,6 +6,14 @@
   system that presumes commit is told of the abort and waited for, even if it voted no.
 - **Is "only reads" known in advance?** We take it to be a fact about a system. If the coordinator
   only learned it from the vote, a lost vote would make it send an abort to a reader.
+- **May a crash bring back a record that everyone had acknowledged?** Acknowledgments aren't logged
+  and the end record is lazy, so the coordinator asks again. If that system has died meanwhile, the
+  record stays for good (`--kill ledger@19 --crash coordinator@19` on the payroll). Logging each
+  acknowledgment would prevent that, at the cost of a forced write for each.
+- **Is a lazy write that a crash loses a disk write?** The report counts it, and counts it again when
+  it's redone. The alternative is to count only those that are flushed.
+- **Should a crash after a step that's never reached be an error?** It does nothing, with no warning,
+  so a mistyped step gives the report of a run without that crash.
 
 ## Rules that must always hold
 1. A change is never committed in one system and aborted in another, and its outcome never changes.
@@ -26,6 +34,10 @@
 - The coordinator aborts a vote after 10 ticks, and doesn't repeat a prepare. It repeats a decision
   every 10 ticks to those it waits for.
 - A system that hasn't been asked to vote gives up after 15 ticks. One that's in doubt asks every 15.
+- Those timers count from the change's beginning or the node's recovery, not from a message.
+- A system that has finished with a change answers a repeated prepare with no, even a reader that
+  voted yes. If that no arrives ahead of the yes, the change aborts.
+- The report says "only read" of a reader whatever happened, even if it was down or refused.
 - A crash loses a node's lazy writes, its unsent messages, and work that it hasn't voted on. The node
   restarts 25 ticks after its latest crash. A crash after step 0 comes before the run, and one after
   a step that's never reached does nothing. So does one of a node that's been killed.

@@ -62,7 +62,9 @@ that nobody forges a message.
 - A writer's yes, the coordinator's commit, and a prepared system's acknowledgment are each sent
   only once their record is on disk.
 - The list of kept records has every record that those writes leave on disk, and no other. Each
-  comes with a reason that fits the node's state.
+  comes with a reason that fits the node's state. If a reason says that a system hasn't
+  acknowledged, the coordinator has never received its acknowledgment, unless the reason says "since
+  the coordinator's crash".
 
 The nodes' rules are in src/coordinator.stet and src/participant.stet, and src/transaction.stet
 joins them. The claims are there, and in src/safety.stet, src/disks.stet and src/retention.stet.
@@ -78,8 +80,11 @@ messages that a node produced is checked on every delivery.
   two systems can reach, and on random runs of more. If nodes are killed, only those that wait for
   them are left unfinished.
 - With no faults and no refusal, a change commits.
+- The coordinator announces its decision without being asked, a system acknowledges just when it has
+  to, and no node forces more than it needs.
 - The simulator passes on each write and message that a node lists, at the ticks that NOTES.md
-  gives, and a node that's down does nothing. Random runs are checked against a timetable and a
-  model of the disks.
+  gives. A node that's down does nothing, and one that restarts reads its log first. Random runs are
+  checked against a timetable and a model of the disks.
+- A run's work grows in proportion to its steps and crashes.
 - The report's adding up and wording, the trace, the sweep's runs and counts, the rates of random
   faults, the scenario reader and the command line.

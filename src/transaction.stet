@@ -236,6 +236,8 @@ fn Transaction.deliver_reply(edit self, name: Name, reply: Reply) -> Effects {
   )
 
   effects = @coordinator.receive(name, reply)
+
+  // The coordinator speaks only to writers, says only what's true, and decides only once.
   prove every message in effects.messages { @participants.has(message.system()) }
   prove every message in effects.messages {
     message is :request(to, _) and @participants[to].role != :read_only

@@ -1,19 +1,8 @@
 # Notes
 
 ## Open questions
-- **Does a "no" vote count as acknowledging the abort?** Textbook two-phase commit says so, but
-  SPEC.md says that everyone whose presumption would be wrong acknowledges. We follow SPEC.md: a
-  system that presumes commit is told of the abort and waited for, even if it voted no.
-- **Is "only reads" known in advance?** We take it to be a fact about a system. If the coordinator
-  only learned it from the vote, a lost vote would make it send an abort to a reader.
-- **May a crash bring back a record that everyone had acknowledged?** Acknowledgments aren't logged
-  and the end record is lazy, so the coordinator asks again. If that system has died meanwhile, the
-  record stays for good (`--kill ledger@19 --crash coordinator@19` on the payroll). Logging each
-  acknowledgment would prevent that, at the cost of a forced write for each.
-- **Is a lazy write that a crash loses a disk write?** The report counts it, and counts it again when
-  it's redone. The alternative is to count only those that are flushed.
-- **Should a crash after a step that's never reached be an error?** It does nothing, with no warning,
-  so a mistyped step gives the report of a run without that crash.
+- **Should `--crash bank@+5` be refused?** A step may have a sign, so this has always meant step 5,
+  and it still does. But it now looks like an outage of 5 ticks whose step was left out.
 
 ## Rules that must always hold
 1. A change is never committed in one system and aborted in another, and its outcome never changes.
@@ -25,8 +14,20 @@
 6. Once the nodes are up and messages get through, every change ends and every record goes.
 7. The report lists every record that is left, with the reason that it is kept.
 8. A crash leaves a node just what it forced or flushed, and the report counts each write once.
+9. No more changes hold places in the coordinator's log than the limit allows, and every change with
+   a record on the coordinator's disk holds one, through any crashes.
+10. A full log only delays a change's beginning. If no node is killed, every change still begins and
+    ends, and every place comes back.
+11. A run's work is in proportion to its steps and crashes, however many changes wait and for however
+    long.
 
 ## Other rules
+- A no vote isn't an acknowledgment. A system that presumes commit is told of the abort and waited
+  for, even if it voted no.
+- That a system only reads is known in advance, and not learned from its vote.
+- A crash may bring back a record that everyone had acknowledged, and the coordinator then asks
+  again. If one of those systems has died meanwhile, the record stays for good.
+- A lazy write that a crash loses counts as a disk write, and counts again when it's redone.
 - A step is one node beginning a change, sending or receiving one message, timing out, flushing or
   recovering. A disk write is part of the step that causes it, and comes before that step's messages.
 - A message takes 1 tick, or 2 to 60 if it's delayed. A lazy write is flushed after 5 ticks, and a
@@ -38,12 +39,27 @@
 - A system that has finished with a change answers a repeated prepare with no, even a reader that
   voted yes. If that no arrives ahead of the yes, the change aborts.
 - The report says "only read" of a reader whatever happened, even if it was down or refused.
-- A crash loses a node's lazy writes, its unsent messages, and work that it hasn't voted on. The node
-  restarts 25 ticks after its latest crash. A crash after step 0 comes before the run, and one after
-  a step that's never reached does nothing. So does one of a node that's been killed.
+- A crash loses a node's lazy writes, its unsent messages, and work that it hasn't voted on. A crash
+  after step 0 comes before the run, and one after a step that's never reached does nothing. So does
+  one of a node that's been killed.
+- `--crash NODE@STEP+TICKS` restarts the node TICKS ticks after that crash. TICKS is plain digits,
+  from 1 to 1,000,000, and `--kill` takes none. Every other crash lasts 25 ticks. A node that crashes
+  while it's down restarts at the later of its two times.
 - A node that restarts recovers all of its records, oldest first, before the tick's other steps.
 - Changes begin in the scenario's order, ahead of their tick's messages, timeouts and flushes. One
   waits while the coordinator is down. If one of its systems is down, it aborts.
+- A change takes one place in the coordinator's log when it begins, unless all of its systems only
+  read. It gives it back as soon as the coordinator has forgotten it and has none of its records on
+  disk. So a buffered end record holds the place, an abort that needs no record frees it at once, and
+  a coordinator's crash or kill frees just the places with nothing on disk.
+- With `--log-limit N`, at least 1, a change that needs a place and finds none waits. Every later
+  change waits behind it, even one that only reads. Waiting takes no steps. If no place ever frees,
+  the run ends with those changes "not begun".
+- A place that's freed during a tick can be taken from the next tick on, once the coordinator is up.
+- In `--log-report`, DUE is the tick that `--gap` plans. LAST AWAITED is the system whose
+  acknowledgment ended the coordinator's last wait, and is shown only once the place is freed. The
+  longest wait is among changes that began, and includes waiting for a coordinator that's down. With
+  `--stop`, a change that isn't due yet counts as not begun.
 - A run ends when nothing more can happen, so by then only a killed node is down. Retries that only a
   killed node could answer are left out.
 - `--stop` reports the moment right after its step. A node that has yet to restart is "(down)" there,

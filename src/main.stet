@@ -5,7 +5,7 @@ import system
 import ./network { Faults, LossPercent, Percent }
 import ./report { Tally }
 import ./scenario { Scenario }
-import ./simulator { Conditions, Crash, Simulator }
+import ./simulator { Conditions, Crash, Downtime, Simulator }
 import ./sweep { Sweep }
 import ./trace
 
@@ -16,7 +16,7 @@ type Command =
 
 data RunOptions {
   trace: Bool,              // print every step
-  crash: List<Text>,        // crash a node after a step, and restart it later
+  crash: List<Text>,        // crash a node after a step, for TICKS (1 to 1,000,000) or else 25
   kill: List<Text>,         // crash a node after a step, for good
   stop: Size?,              // report after this many steps
   gap: u32 = 20,            // ticks between the starts of two changes
@@ -36,7 +36,7 @@ Command is cli.Cli
 SweepOptions is cli.Cli { gap as "--gap TICKS" }
 
 RunOptions is cli.Cli {
-  crash as "--crash NODE@STEP",
+  crash as "--crash NODE@STEP[+TICKS]",
   kill as "--kill NODE@STEP",
   stop as "--stop STEP",
   gap as "--gap TICKS",
@@ -97,12 +97,27 @@ fn read_conditions(scenario: Scenario, options: RunOptions) -> Conditions {
 }
 
 fn read_crash(scenario: Scenario, text: Str, is_permanent: Bool) -> Crash {
-  (name, digits) = text.cut_last('@')
+  (name, timing) = text.cut_last('@')
+  length = timing?.trim_prefix("+").cut('+').1  // A + at the start is just the step's sign.
+  digits = if length is some(ticks) { timing?.trim_suffix("+{ticks}") } else { timing }
   if digits?.to_int() is some(number) and Size.of(number) is some(after_step) {
     node = scenario.nodes().first_where(node => node.name() == name)
       else fail InvalidInput { message: "no node is called {name}" }
-    return Crash { node, after_step, is_permanent }
+    ticks = length else return Crash { node, after_step, is_permanent }
+    if is_permanent {
+      fail InvalidInput { message: "--kill is for good, so it can't have +{ticks}" }
+    }
+
+    return Crash { node, after_step, downtime: read_downtime(ticks) }
   }
 
   fail InvalidInput { message: "expected NODE@STEP, as in coordinator@12, and not {text}" }
+}
+
+fn read_downtime(digits: Str) -> Downtime {
+  if digits.parse_digits(10) is some(number) and Downtime.of(number) is some(downtime) {
+    return downtime
+  }
+
+  fail InvalidInput { message: "expected an outage of +1 to +1000000 ticks, and not +{digits}" }
 }

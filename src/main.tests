@@ -16,6 +16,7 @@ fn with_tool(scene: fn()) {
     ("payroll", payroll),
     ("single", "system c presumes-commit\nchange x c"),
     ("at-sign", "system c@hq presumes-commit\nchange x c@hq"),
+    ("plus-sign", "system c+1 presumes-commit\nchange x c+1"),
     ("empty", ""),
     ("broken", "\nchange hire a"),
   ]
@@ -82,6 +83,8 @@ test "bad input exits with 2, and says what's wrong" with scenarios {
     ("run bureau --crash b@1", "no node is called b"),
     ("run bureau --kill a", "expected NODE@STEP, as in coordinator@12, and not a"),
     ("run bureau --crash a@-1", "expected NODE@STEP, as in coordinator@12, and not a@-1"),
+    ("run bureau --crash a@x+5", "expected NODE@STEP, as in coordinator@12, and not a@x+5"),
+    ("run payroll --kill ledger@13+5", "--kill is for good, so it can't have +5"),
     ("run broken", "broken:2: no system above is called a"),
   )
   with_tool(() => {
@@ -265,6 +268,46 @@ test "--crash-rate covers the extra steps of a bad network" with scenarios {
 test "a node's name may have an @" with scenarios {
   with_tool(() => {
     expect traced("at-sign --crash c@hq@3", "*** c@hq crashes ***").size == 1
+  })
+}
+
+test "a node's name may have a +, and so may a step" with scenarios {
+  with_tool(() => {
+    expect traced("plus-sign --crash c+1@{each("3", "+3", "3+25", "+3+25")}", "recovers")
+      == ["  10    26  x: c+1 recovers from its log"]
+  })
+}
+
+test "an outage lasts as long as it says, and the later of two restarts wins" with scenarios {
+  // c prepares in step 3, at tick 1. If it's still down, step 4 is a timeout at tick 10.
+  (options, tick) = each(
+    ("c@3", "26"),
+    ("c@3+1", "2"),
+    ("c@3+100", "101"),
+    ("c@3+100 --crash c@4+5", "101"),
+    ("c@3+100 --crash c@4", "101"),
+    ("c@3+100 --crash c@3+5", "101"),
+    ("c@3+12 --crash c@4+5", "15"),
+    ("c@3 --crash c@4+100", "110"),
+  )
+  with_tool(() => {
+    expect traced("single --crash {options}", "recovers").map(line => line.words().get(1)) == [tick]
+    expect traced("single --crash {options}", "***")[0] == "            *** c crashes ***"
+  })
+}
+
+test "an outage may last a million ticks" with scenarios {
+  with_tool(() => {
+    expect traced("single --crash coordinator@0+1000000", "begins")[0].contains(" 1000000  x: ")
+  })
+}
+
+test "an outage's length has to be a number in range" with scenarios {
+  length = each("", "0", "1000001", "99999999999999999999", "-5", "+5", "5+5", "1.5", "x")
+  stderr = "commits: expected an outage of +1 to +1000000 ticks, and not +{length}\n"
+  with_tool(() => {
+    expect run_command("run bureau --trace --crash a@3+{length}")
+      == CommandResult { exit_code: 2, stderr }
   })
 }
 

@@ -8,13 +8,19 @@ import ./scenario { Scenario }
 import ./transaction { Event, Node, Transaction }
 
 const flush_delay: Ticks = 5
-const downtime: Ticks = 25
 const coordinator_patience: Ticks = 10
 
 // This is longer, so that a system doesn't ask before the vote is over.
 const system_patience: Ticks = 15
 
-pub data Crash { node: Node, after_step: Size, is_permanent: Bool = false }
+pub type Downtime = Ticks where 1 <= it <= 1_000_000
+
+pub data Crash {
+  node: Node,
+  after_step: Size,
+  is_permanent: Bool = false,
+  downtime: Downtime = 25,  // This has no effect if it's permanent.
+}
 
 pub data Conditions {
   gap: u32 = 20,  // The changes begin this many ticks apart.
@@ -188,17 +194,20 @@ fn Simulator.crash_as_planned(edit self) -> List<Crash> {
   var happened = List<Crash>()
   for crash in due {
     if @is_dead(crash.node) { continue }
-    @crash(crash.node, crash.is_permanent)
+    @crash(crash)
     happened.push(crash)
   }
 
   happened
 }
 
-// Crashing a node that's already down keeps it down for longer.
-fn Simulator.crash(edit self, node: Node, is_permanent: Bool) {
+// A node that's already down restarts at the later of its two times.
+fn Simulator.crash(edit self, crash: Crash) {
+  Crash { node, is_permanent, downtime, .. } = crash
+  up_from = @machines[node].up_from else panic("a killed node can't crash")
+  restart = max(up_from, @agenda.now + downtime)
   @machines[node].crash_count += 1
-  @machines[node].up_from = if is_permanent { none } else { @agenda.now + downtime }
+  @machines[node].up_from = if is_permanent { none } else { restart }
   open = replace(edit @machines[node].open, [])
   for change in reverse open {
     _ = @apply(change, :local(node, :crash))
@@ -210,7 +219,7 @@ fn Simulator.crash(edit self, node: Node, is_permanent: Bool) {
     }
   }
 
-  if not is_permanent { @schedule_recovery(downtime, node) }
+  if not is_permanent { @schedule_recovery(restart - @agenda.now, node) }
 }
 
 // The agenda holds one of a node's records at a time, so a further crash puts off just that one.

@@ -63,7 +63,7 @@ data Timetable {
 data Due { time: Ticks, node: Node, change: Text, action: Action }
 
 fn Timetable.crash(edit self, crash: Crash, time: Ticks) {
-  @restarts[crash.node] = time + 25
+  @restarts[crash.node] = max(@restarts.get(crash.node) else 0, time + crash.downtime)
   if crash.is_permanent { @killed.add(crash.node) }
   @timers.retain((key, _) => key.0 != crash.node)
   @due.retain(due => due.node != crash.node or due.action is :receive(_))
@@ -251,6 +251,21 @@ test "the rules hold through any crashes" (drawn: List<(NodeIndex, EarlyStep)>, 
   audit(scenario.parse(payroll), Conditions { gap, crashes: payroll_crashes(drawn) })
 }
 
+// Outages from one tick to several times the usual length. test/run.sh tries the longest.
+type Outage = Int where 1 <= it <= 120
+
+fn payroll_outages(drawn: [(NodeIndex, EarlyStep, Outage)]) -> List<Crash> {
+  nodes = scenario.parse(payroll).nodes()
+  drawn.map(((index, after_step, downtime)) => Crash { node: nodes[index], after_step, downtime })
+}
+
+test "the rules hold through outages of any length" (
+  drawn: List<(NodeIndex, EarlyStep, Outage)>,
+  gap: u8,
+) {
+  audit(scenario.parse(payroll), Conditions { gap, crashes: payroll_outages(drawn) })
+}
+
 test "a run ends even if nodes never come back" (
   drawn: List<(NodeIndex, EarlyStep)>,
   killed: (NodeIndex, EarlyStep),
@@ -326,6 +341,7 @@ test "random crashes come at about the given rate, and fall evenly on the nodes"
     .filled_by(100, seed => u64(seed))
     .flat_map(seed => random_crashes(bureau, Conditions { seed }, chance: 25))
   expect crashes.all(crash => 1 <= crash.after_step <= 80 and not crash.is_permanent)
+  expect crashes.all(crash => crash.downtime == 25)
 
   // A quarter of 100 runs' 80 steps is 2,000, or 400 for each node.
   expect 1900 < crashes.size < 2100

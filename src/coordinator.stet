@@ -41,6 +41,9 @@ pub fn Coordinator.begin(members: Map<Name, Role>) -> (Coordinator, Effects) {
   (coordinator, effects)
 }
 
+// Whether nothing of the transaction is left, in memory or on disk.
+pub fn Coordinator.is_cleared(self) -> Bool { @stage is :forgotten | :crashed and @log.is_empty() }
+
 pub fn Coordinator.receive(edit self, from: Name, reply: Reply) -> Effects {
   match (@stage, reply) {
     (:voting, :yes) if @awaited.has(from) => {

@@ -5,6 +5,9 @@ import ./transaction { Node }
 // An employee change, which is committed as one transaction.
 pub data Change { members: Map<Name, Role>, refusers: Set<Name> = Set() }
 
+// Whether it takes a place in the coordinator's log.
+pub fn Change.needs_place(self) -> Bool { @members.any((_, role) => role != :read_only) }
+
 pub data Scenario { systems: Map<Name, Role> = Map(), changes: Map<Text, Change> = Map() }
 
 pub fn Scenario.nodes(self) -> List<Node> {

@@ -3,6 +3,7 @@
 import random
 import ./agenda { Agenda, Ticks }
 import ./network { Faults, Network }
+import ./places { Places }
 import ./protocol { Effects, Message }
 import ./scenario { Scenario }
 import ./transaction { Event, Node, Transaction }
@@ -89,6 +90,7 @@ data Machine {
 pub type Simulator {
   pub readonly scenario: Scenario,
   pub readonly transactions: Map<Text, Transaction> = Map(),  // The changes that have begun.
+  pub readonly places: Places,
   pub readonly step_count: Int = 0,
   pub readonly early_crashes: List<Crash> = [],  // Those that came before the first step.
   agenda: Agenda<Task>,
@@ -101,7 +103,7 @@ pub type Simulator {
 pub fn Simulator.new(scenario: Scenario, conditions: Conditions) -> Simulator {
   machines = Map.of(scenario.nodes(), node => (node, Machine {}))
   network = Network(conditions.faults, conditions.seed)
-  var simulator = Simulator { scenario, agenda: Agenda.new(), network, machines }
+  var simulator = Simulator { scenario, places: Places(), agenda: Agenda.new(), network, machines }
   for index, change in scenario.changes.keys() {
     simulator.upcoming.push_back((index * conditions.gap, change))
   }
@@ -246,6 +248,7 @@ fn Simulator.begin(edit self, name: Text) -> Effects {
   (transaction, effects) = Transaction.begin(change.members, change.refusers)
   nodes = transaction.nodes()
   @transactions[name] = transaction
+  if change.needs_place() { @places.occupy(name) }
   for node in nodes {
     if @is_up(node) {
       @machines[node].open.push(name)
@@ -265,8 +268,12 @@ fn Simulator.schedule_next_change(edit self) {
   @schedule(max(planned - @agenda.now, 0), :coordinator, change, :begin)
 }
 
+// Every event comes through here, so a place comes back at once, even if no step frees it.
 fn Simulator.apply(edit self, change: Text, event: Event) -> Effects {
-  @transactions[change].step(event)
+  edit transaction = @transactions[change]
+  effects = transaction.step(event)
+  if transaction.coordinator.is_cleared() { @places.free(change, @agenda.now) }
+  effects
 }
 
 // Real nodes would retry a dead peer forever. Those retries are left out, so that a run ends.

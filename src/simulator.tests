@@ -1,4 +1,4 @@
-import ./protocol { Outcome }
+import ./protocol { Outcome, Record }
 import ./retention
 import ./samples { one_change, payroll }
 
@@ -134,10 +134,46 @@ fn Timetable.cross_off(edit self, due: Due) {
   if @due.find(due) is some(at) { _ = @due.remove(at) }
 }
 
+// A model of the places in the coordinator's log, built only from the steps.
+data ModelPlaces {
+  held: Map<Text, List<Record>> = Map(),  // With the records that each has on disk.
+  freed: Map<Text, Ticks> = Map(),
+  most_held: Int = 0,
+}
+
+fn ModelPlaces.follow(edit self, step: Step, scenario: Scenario) {
+  roles = scenario.changes[step.change].members.values()
+  if step.action == :begin and (roles.has(:presumes_abort) or roles.has(:presumes_commit)) {
+    @held[step.change] = []
+    @most_held = max(@most_held, @held.size)
+  }
+
+  var ended = List<Text>()
+  if step.node == :coordinator {
+    for write in step.effects.writes {
+      expect @held.has(step.change)
+      if write is :forced(record) { @held[step.change].push(record) }
+    }
+
+    needs_no_record = step.effects.outcome == :abort and @held.get(step.change)?.is_empty() == true
+    if step.action == :flush or needs_no_record { ended.push(step.change) }
+  }
+
+  if step.crashes.any(crash => crash.node == :coordinator) {
+    ended += @held.filter((_, records) => records.is_empty()).keys()
+  }
+
+  for change in ended {
+    @held.swap_remove(change)
+    @freed[change] = step.time
+  }
+}
+
 // Checks the rules in NOTES.md on a whole run, from what an outsider sees of its steps.
 fn audit(scenario: Scenario, conditions: Conditions) {
   var simulator = Simulator(scenario, conditions), logs = Map<(Text, Node), ModelLog>()
   var outcomes = Map<Text, Outcome>(), received = Set<(Text, Message)>(), timetable = Timetable {}
+  var model = ModelPlaces {}
   for crash in conditions.crashes {
     if crash.after_step == 0 { timetable.crash(crash, time: 0) }
   }
@@ -145,6 +181,13 @@ fn audit(scenario: Scenario, conditions: Conditions) {
   while simulator.advance() is some(step) {
     expect step.crashes == timetable.crashes_after(step.number, conditions.crashes)
     timetable.check(step, scenario, conditions.gap)
+    model.follow(step, scenario)
+    expect simulator.places.holders == Set.of(model.held.keys())
+    expect simulator.places.freed == model.freed and simulator.places.most_held == model.most_held
+    for change, transaction in simulator.transactions {
+      expect simulator.places.holders.has(change) or not transaction.has_record(:coordinator)
+    }
+
     members = scenario.changes[step.change].members
     if step.action is :receive(message) { received.add((step.change, message)) }
     if step.action is :send(:request(to, request)) {
@@ -217,6 +260,7 @@ fn audit(scenario: Scenario, conditions: Conditions) {
 
   if not timetable.killed.is_empty() { return }
   expect simulator.transactions.size == scenario.changes.size
+  expect simulator.places.holders.is_empty()
   for _, transaction in simulator.transactions {
     expect transaction.outcome is not none and retention.kept_records(transaction) == []
     for _, system in transaction.participants {
@@ -279,6 +323,28 @@ test "a change waits for a crashed coordinator, but aborts without a crashed sys
   (node, outcome) = each((Node.coordinator, Outcome.commit), (Node.system("r"), Outcome.abort))
   simulator = finished(one_change(), Conditions { crashes: [Crash { node, after_step: 0 }] }).0
   expect simulator.transactions["x"].outcome == outcome
+}
+
+test "a place comes back once the change is forgotten and none of its records is on disk" {
+  // The members, whether r refuses, and when the place is freed.
+  (members, refuses, freed): (Str, Bool, Ticks?) = each(
+    ("r", false, none),
+    ("a r", true, 2),   // The abort needs no record.
+    ("c r", false, 7),  // The end record is buffered at tick 2.
+    ("a r", false, 9),  // These wait for an acknowledgment first.
+    ("c r", true, 9),
+  )
+  simulator = finished(one_change(members, if refuses { "r" } else { none })).0
+  expect simulator.places.freed.get("x") == freed and simulator.places.holders.is_empty()
+}
+
+test "a coordinator's crash frees just the places with nothing on disk" {
+  bureau =
+    scenario.parse("system a presumes-abort\nsystem c presumes-commit\nchange x a\nchange y c")
+  crash = Crash { node: :coordinator, after_step: 2, is_permanent: each(false, true) }
+  var simulator = Simulator(bureau, Conditions { gap: 0, crashes: [crash] })
+  for _ in 0..2 { _ = simulator.advance() }
+  expect simulator.places.holders.keys() == ["y"] and simulator.places.freed["x"] == 0
 }
 
 // The ticks at which a node times out, in a run of one change that has these crashes.

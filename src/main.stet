@@ -3,6 +3,7 @@ import cli
 import io
 import system
 import ./network { Faults, LossPercent, Percent }
+import ./places { Limit }
 import ./report { Tally }
 import ./scenario { Scenario }
 import ./simulator { Conditions, Crash, Downtime, Simulator }
@@ -20,6 +21,7 @@ data RunOptions {
   kill: List<Text>,         // crash a node after a step, for good
   stop: Size?,              // report after this many steps
   gap: u32 = 20,            // ticks between the starts of two changes
+  log_limit: Limit?,        // places in the coordinator's log, if it's limited
   lose: LossPercent = 0,    // chance that a message is lost
   delay: Percent = 0,       // chance that a message is late
   duplicate: Percent = 0,   // chance that a message arrives twice
@@ -28,18 +30,20 @@ data RunOptions {
 }
 
 data SweepOptions {
-  depth: Size = 1,  // the most crashes in one run
-  gap: u32 = 20,    // ticks between the starts of two changes
+  depth: Size = 1,    // the most crashes in one run
+  gap: u32 = 20,      // ticks between the starts of two changes
+  log_limit: Limit?,  // places in the coordinator's log, if it's limited
 }
 
 Command is cli.Cli
-SweepOptions is cli.Cli { gap as "--gap TICKS" }
+SweepOptions is cli.Cli { gap as "--gap TICKS", log_limit as "--log-limit N" }
 
 RunOptions is cli.Cli {
   crash as "--crash NODE@STEP[+TICKS]",
   kill as "--kill NODE@STEP",
   stop as "--stop STEP",
   gap as "--gap TICKS",
+  log_limit as "--log-limit N",
   lose as "--lose PERCENT",
   delay as "--delay PERCENT",
   duplicate as "--duplicate PERCENT",
@@ -61,7 +65,8 @@ fn main() -> u8 {
 fn execute(command: Command) -> Text {
   match command {
     :run(file, options) => run(load(file), options)
-    :sweep(file, options) => Sweep.of(load(file), options.gap, options.depth).summarize()
+    :sweep(file, options) =>
+      Sweep.of(load(file), options.gap, options.depth, options.log_limit).summarize()
   }
 }
 
@@ -91,7 +96,14 @@ fn read_conditions(scenario: Scenario, options: RunOptions) -> Conditions {
   crashes = options.crash.map(text => read_crash(scenario, text, is_permanent: false))
     + options.kill.map(text => read_crash(scenario, text, is_permanent: true))
   faults = Faults { lose: options.lose, delay: options.delay, duplicate: options.duplicate }
-  chosen = Conditions { gap: options.gap, crashes, faults, seed: options.seed }
+  chosen = Conditions {
+    gap: options.gap,
+    log_limit: options.log_limit,
+    crashes,
+    faults,
+    seed: options.seed,
+  }
+
   drawn = simulator.random_crashes(scenario, chosen, options.crash_rate)
   Conditions { ..chosen, crashes: crashes + drawn }
 }

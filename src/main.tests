@@ -10,10 +10,21 @@ const bureau = """
   refuse pay r
   """
 
+const queue = """
+  system ledger presumes-abort
+  system pensions presumes-commit
+  system tax-codes read-only
+  change pay-bo ledger
+  change check-eve tax-codes
+  change enroll-cy pensions
+  refuse pay-bo ledger
+  """
+
 fn with_tool(scene: fn()) {
   files = [
     ("bureau", bureau),
     ("payroll", payroll),
+    ("queue", queue),
     ("single", "system c presumes-commit\nchange x c"),
     ("at-sign", "system c@hq presumes-commit\nchange x c@hq"),
     ("plus-sign", "system c+1 presumes-commit\nchange x c+1"),
@@ -389,5 +400,37 @@ test "a sweep uses its --depth and --gap" with scenarios {
   expected = Sweep.of(scenario.parse(bureau), u32(gap), depth).summarize()
   with_tool(() => {
     expect run_command("sweep bureau {options}").stdout == expected
+  })
+}
+
+test "a log's limit has to be a number, and at least 1" with scenarios {
+  command = each("run bureau --trace", "sweep bureau")
+  with_tool(() => {
+    result = run_command("{command} --log-limit {each("0", "-1", "1.5", "many", "")}")
+    expect result.exit_code == 2 and result.stdout == "" and result.stderr.contains("--log-limit")
+  })
+}
+
+test "--crash-rate covers the steps of a run whose log fills" with scenarios {
+  options = "payroll --crash bank@28+100 --log-limit 1"
+  with_tool(() => {
+    // It takes 117 steps, and 116 with no limit. bank's own crash is in the trace too.
+    expect traced("{options} --crash-rate 100", "***").size == 117 + 1
+  })
+}
+
+test "a sweep keeps to its --log-limit" with scenarios {
+  expected = """
+    Outcomes of 85 runs
+      CHANGE     COMMITTED  ABORTED  COMMITS PRESUMED  ABORTS PRESUMED
+      pay-bo     0          85       0                 0
+      check-eve  70         15       0                 0
+      enroll-cy  65         20       6                 0
+
+    Records left when those runs ended: 0
+
+    """
+  with_tool(() => {
+    expect run_command("sweep queue --gap 0 --log-limit 1") == CommandResult { stdout: expected }
   })
 }

@@ -3,7 +3,7 @@
 import random
 import ./agenda { Agenda, Ticks }
 import ./network { Faults, Network }
-import ./places { Places }
+import ./places { Limit, Places }
 import ./protocol { Effects, Message }
 import ./scenario { Scenario }
 import ./transaction { Event, Node, Transaction }
@@ -25,6 +25,7 @@ pub data Crash {
 
 pub data Conditions {
   gap: u32 = 20,  // The changes begin this many ticks apart.
+  log_limit: Limit? = none,
   crashes: List<Crash> = [],
   faults: Faults = Faults {},
   seed: u64 = 1,
@@ -95,6 +96,7 @@ pub type Simulator {
   pub readonly early_crashes: List<Crash> = [],  // Those that came before the first step.
   agenda: Agenda<Task>,
   upcoming: Deque<(Ticks, Text)> = Deque(),  // The changes that aren't on the agenda yet, and when.
+  blocked: Text? = none,  // The change that's off the agenda until a place is freed.
   network: Network,
   machines: Map<Node, Machine>,
   crashes: Map<Int, List<Crash>> = Map(),  // By the step that they follow.
@@ -103,7 +105,8 @@ pub type Simulator {
 pub fn Simulator.new(scenario: Scenario, conditions: Conditions) -> Simulator {
   machines = Map.of(scenario.nodes(), node => (node, Machine {}))
   network = Network(conditions.faults, conditions.seed)
-  var simulator = Simulator { scenario, places: Places(), agenda: Agenda.new(), network, machines }
+  places = Places(conditions.log_limit)
+  var simulator = Simulator { scenario, places, agenda: Agenda.new(), network, machines }
   for index, change in scenario.changes.keys() {
     simulator.upcoming.push_back((index * conditions.gap, change))
   }
@@ -175,12 +178,17 @@ fn Simulator.perform(edit self, take task: Task) -> Step? {
 }
 
 // Says what becomes of a task, given its node's crashes. A crash loses the node's timers, flushes
-// and unsent messages, but not what comes from outside. A change waits for the coordinator.
+// and unsent messages, but not what comes from outside. A change waits for the coordinator,
+// and then for a place in its log.
 fn Simulator.admit(edit self, task: Task) -> Action? {
   is_up = @is_up(task.node)
   match task.action {
     :receive(message) => if is_up { task.action } else { :miss(message) }
-    :begin if is_up => :begin
+    :begin if is_up => {
+      if not (@places.is_full() and @scenario.changes[task.change].needs_place()) { return :begin }
+      @blocked = task.change
+      none
+    }
     :begin => {
       restart = try @machines[task.node].up_from
       @schedule(restart - @agenda.now, task.node, task.change, :begin)
@@ -262,7 +270,8 @@ fn Simulator.begin(edit self, name: Text) -> Effects {
   effects
 }
 
-// The agenda holds one change at a time, so a crash puts off just that one, and the rest follow it.
+// The agenda holds one change at a time, so a crash or a full log puts off just that one, and the
+// rest follow it.
 fn Simulator.schedule_next_change(edit self) {
   (planned, change) = @upcoming.pop_front() else return
   @schedule(max(planned - @agenda.now, 0), :coordinator, change, :begin)
@@ -272,8 +281,16 @@ fn Simulator.schedule_next_change(edit self) {
 fn Simulator.apply(edit self, change: Text, event: Event) -> Effects {
   edit transaction = @transactions[change]
   effects = transaction.step(event)
-  if transaction.coordinator.is_cleared() { @places.free(change, @agenda.now) }
+  if transaction.coordinator.is_cleared() { @free_place(change) }
   effects
+}
+
+// The place can be taken from the next tick on. No other change can take it sooner, since a tick's
+// beginnings come before any step that frees a place, and a crash that frees one outlasts its tick.
+fn Simulator.free_place(edit self, change: Text) {
+  if @places.free(change, @agenda.now) and @blocked.take() is some(next) {
+    @schedule(1, :coordinator, next, :begin)
+  }
 }
 
 // Real nodes would retry a dead peer forever. Those retries are left out, so that a run ends.

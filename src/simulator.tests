@@ -54,6 +54,7 @@ data Timetable {
   restarts: Map<Node, Ticks> = Map(),  // For each node that has crashed.
   killed: Set<Node> = Set(),
   begun_count: Int = 0,
+  last_beginning: Ticks = 0,
   latest: (Ticks, Int) = (0, 0),             // The last step's tick, and its turn within that tick.
   timers: Map<(Node, Text), Ticks> = Map(),  // When each was last set.
   due: List<Due> = [],
@@ -81,7 +82,8 @@ fn Timetable.crashes_after(self, step: Int, planned: [Crash]) -> List<Crash> {
   crashes
 }
 
-fn Timetable.check(edit self, step: Step, scenario: Scenario, gap: u32) {
+// `room_from` is the first tick at which the log had room for the step's change.
+fn Timetable.check(edit self, step: Step, scenario: Scenario, gap: u32, room_from: Ticks) {
   Step { time, node, change, action, .. } = step
   is_down = @killed.has(node) or time < (@restarts.get(node) else 0)
   expect is_down == (action is :miss(_))
@@ -93,9 +95,9 @@ fn Timetable.check(edit self, step: Step, scenario: Scenario, gap: u32) {
   match action {
     :begin => {
       expect scenario.changes.keys().find(change) == @begun_count
-      planned = Int(gap) * @begun_count
-      @begun_count += 1
-      expect time == planned or (time > planned and time == @restarts.get(node))
+      earliest = max(Int(gap) * @begun_count, max(@last_beginning, room_from))
+      (@begun_count, @last_beginning) = (@begun_count + 1, time)
+      expect time == earliest or (time > earliest and time == @restarts.get(node))
       @timers[(node, change)] = time
       for name, _ in scenario.changes[change].members { @timers[(:system(name), change)] = time }
     }
@@ -141,9 +143,22 @@ data ModelPlaces {
   most_held: Int = 0,
 }
 
+fn has_writer(change: scenario.Change) -> Bool {
+  change.members.values().has(:presumes_abort) or change.members.values().has(:presumes_commit)
+}
+
+// The first tick at which a change could have begun, as far as the log goes. It's none if the log
+// is still full.
+fn ModelPlaces.room_from(self, change: scenario.Change, log_limit: Limit?) -> Ticks? {
+  limit = log_limit else return 0
+  if not has_writer(change) { return 0 }
+  if @held.size >= limit { return none }
+  latest_first = @freed.values().sorted().reversed()
+  if latest_first.get(limit - @held.size - 1) is some(time) { time + 1 } else { 0 }
+}
+
 fn ModelPlaces.follow(edit self, step: Step, scenario: Scenario) {
-  roles = scenario.changes[step.change].members.values()
-  if step.action == :begin and (roles.has(:presumes_abort) or roles.has(:presumes_commit)) {
+  if step.action == :begin and has_writer(scenario.changes[step.change]) {
     @held[step.change] = []
     @most_held = max(@most_held, @held.size)
   }
@@ -180,7 +195,9 @@ fn audit(scenario: Scenario, conditions: Conditions) {
 
   while simulator.advance() is some(step) {
     expect step.crashes == timetable.crashes_after(step.number, conditions.crashes)
-    timetable.check(step, scenario, conditions.gap)
+    room_from = model.room_from(scenario.changes[step.change], conditions.log_limit)
+    expect step.action != :begin or room_from is not none
+    timetable.check(step, scenario, conditions.gap, room_from else 0)
     model.follow(step, scenario)
     expect simulator.places.holders == Set.of(model.held.keys())
     expect simulator.places.freed == model.freed and simulator.places.most_held == model.most_held
@@ -258,6 +275,11 @@ fn audit(scenario: Scenario, conditions: Conditions) {
     expect_to_wait_only_for(timetable.killed, transaction)
   }
 
+  // Only a dead coordinator or a log that's full for good stops a change from beginning.
+  if scenario.changes.values().get(simulator.transactions.size) is some(next) {
+    expect timetable.killed.has(:coordinator) or model.room_from(next, conditions.log_limit) is none
+  }
+
   if not timetable.killed.is_empty() { return }
   expect simulator.transactions.size == scenario.changes.size
   expect simulator.places.holders.is_empty()
@@ -317,6 +339,52 @@ test "a run ends even if nodes never come back" (
 ) {
   crashes = payroll_crashes(drawn) + payroll_crashes([killed], is_permanent: true)
   audit(scenario.parse(payroll), Conditions { gap, crashes })
+}
+
+// The payroll has four changes that need a place.
+type SmallLimit = Int where 1 <= it <= 4
+
+test "a full log only delays beginnings, through any outages and kills" (
+  drawn: List<(NodeIndex, EarlyStep, Outage)>,
+  killed: (NodeIndex, EarlyStep)?,
+  log_limit: SmallLimit,
+  gap: u8,
+) {
+  kills = if killed is some(kill) { payroll_crashes([kill], is_permanent: true) } else { [] }
+  crashes = payroll_outages(drawn) + kills
+  audit(scenario.parse(payroll), Conditions { gap, log_limit, crashes })
+}
+
+test "a full log's rules hold whichever step a short outage follows" {
+  // Changes fall due just as places are freed, and readers and refusals are in the queue.
+  bureau = scenario.parse("""
+    system a presumes-abort
+    system c presumes-commit
+    system r read-only
+    change refused a
+    change first-read r
+    change both a c
+    change second-read r
+    change last c
+    refuse refused a
+    """)
+  conditions = Conditions { gap: each(0, 1, 2), log_limit: each(1, 2) }
+  node = each(bureau.nodes())
+  for step in finished(bureau, conditions).1 {
+    crashes: List<Crash> = [Crash { node, after_step: step.number, downtime: 1 }]
+    audit(bureau, Conditions { ..conditions, crashes })
+  }
+}
+
+test "a limit that's never reached changes nothing" (
+  drawn: List<(NodeIndex, EarlyStep, Outage)>,
+  gap: u8,
+) {
+  bureau = scenario.parse(payroll)
+  endless = Conditions { gap, crashes: payroll_outages(drawn) }
+  (simulator, steps) = finished(bureau, endless)
+  expect finished(bureau, Conditions { ..endless, log_limit: simulator.places.most_held }).1
+    == steps
 }
 
 test "a change waits for a crashed coordinator, but aborts without a crashed system" {
@@ -453,14 +521,17 @@ test "the rules hold as overlapping changes meet a bad network and crashes" (
   crash_rate: network.Percent,
   gap: u8,
   seed: u64,
+  limit: SmallLimit,
 ) {
   set_time_limit(120s)
   bureau = scenario.parse(payroll)
-  conditions = Conditions { gap, faults: Faults { lose, delay, duplicate }, seed }
-  audit(bureau, Conditions {
-    ..conditions,
-    crashes: random_crashes(bureau, conditions, crash_rate),
-  })
+  for log_limit in [none, some(limit)] {
+    conditions = Conditions { gap, log_limit, faults: Faults { lose, delay, duplicate }, seed }
+    audit(bureau, Conditions {
+      ..conditions,
+      crashes: random_crashes(bureau, conditions, crash_rate),
+    })
+  }
 }
 
 // Runs 200 changes, with these crashes and random ones.
@@ -494,4 +565,16 @@ test "a node with many records can crash after every step at little cost" {
   // The first 200 steps each force an initiation record.
   crashes = List.filled_by(1000, at => Crash { node: :coordinator, after_step: 200 + at })
   expect_work_in_proportion(Conditions { gap: 0, crashes }, crash_rate: 0)
+}
+
+test "waiting for a place costs no work, however long it lasts" {
+  // The first change holds its place until c is back.
+  outage = Crash { node: :system("c"), after_step: 0, downtime: 2000 }
+  chosen = Conditions { gap: each(0, 20), log_limit: 1, crashes: [outage] }
+  expect_work_in_proportion(chosen, crash_rate: each(0, 10))
+}
+
+test "a log that's full for good ends the run at no cost" {
+  killed = Crash { node: :system("c"), after_step: 0, is_permanent: true }
+  expect_work_in_proportion(Conditions { log_limit: 1, crashes: [killed] }, crash_rate: 0)
 }

@@ -1,4 +1,5 @@
 // Reruns a scenario with each node crashing after each step in turn.
+import ./places { Limit }
 import ./report
 import ./retention
 import ./scenario { Scenario }
@@ -16,11 +17,11 @@ data Endings {
 pub type Sweep { run_count: Int = 0, records_left: Int = 0, endings: Map<Text, Endings> }
 
 // Tries every run that has at most `depth` crashes.
-pub fn Sweep.of(scenario: Scenario, gap: u32, depth: Size) -> Sweep {
+pub fn Sweep.of(scenario: Scenario, gap: u32, depth: Size, log_limit: Limit? = none) -> Sweep {
   var sweep = Sweep { endings: Map.of(scenario.changes.keys(), name => (name, Endings {})) }
   var plans: List<List<Crash>> = [[]]
   while plans.pop() is some(crashes) {
-    step_count = sweep.add_run(Simulator(scenario, Conditions { gap, crashes }))
+    step_count = sweep.add_run(Simulator(scenario, Conditions { gap, log_limit, crashes }))
     if crashes.size == depth { continue }
     for after_step in (crashes.last()?.after_step else 1)..=step_count {
       for node in scenario.nodes() { plans.push(crashes + [Crash { node, after_step }]) }

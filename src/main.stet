@@ -22,6 +22,7 @@ data RunOptions {
   stop: Size?,              // report after this many steps
   gap: u32 = 20,            // ticks between the starts of two changes
   log_limit: Limit?,        // places in the coordinator's log, if it's limited
+  log_report: Bool,         // report when each change held its place in that log
   lose: LossPercent = 0,    // chance that a message is lost
   delay: Percent = 0,       // chance that a message is late
   duplicate: Percent = 0,   // chance that a message arrives twice
@@ -89,7 +90,8 @@ fn run(scenario: Scenario, options: RunOptions) -> Text {
   }
 
   if options.trace { Console.print("") }
-  report.summarize(simulator, tally)
+  summary = report.summarize(simulator, tally)
+  if options.log_report { "{summary}\n{report.summarize_log(simulator, tally)}" } else { summary }
 }
 
 fn read_conditions(scenario: Scenario, options: RunOptions) -> Conditions {

@@ -1,5 +1,6 @@
 // Sums up a run: its outcomes, its disk writes and the records that are left.
 import unicode
+import ./agenda { Ticks }
 import ./participant { Participant }
 import ./protocol { Name, Record }
 import ./retention
@@ -12,11 +13,21 @@ data WriteCounts { forced: Int = 0, lazy: Int = 0 }
 pub type Tally {
   writes: Map<Node, WriteCounts> = Map(),
   coordinator_forces: Map<Text, List<Record>> = Map(),  // By change.
+  began: Map<Text, Ticks> = Map(),
+  last_awaited: Map<Text, Name> = Map(),  // Whose acknowledgment ended the coordinator's last wait.
 }
 
 pub fn Tally.new() -> Tally { Tally {} }
 
 pub fn Tally.add(edit self, step: Step) {
+  if step.action == :begin { @began[step.change] = step.time }
+
+  // The acknowledgment that ends a wait is the one that brings on the end record.
+  if step.action is :receive(:reply(name, :acknowledgment))
+      and step.effects.writes.has(:lazy(:end)) {
+    @last_awaited[step.change] = name
+  }
+
   for write in step.effects.writes {
     edit counts = @writes.get_or_insert(step.node, WriteCounts {})
     match write {
@@ -96,6 +107,37 @@ fn records_kept(simulator: Simulator) -> Text {
   }
 
   tabulate(["CHANGE", "NODE", "RECORD", "REASON"], rows)
+}
+
+// Says when each change held its place in the coordinator's log.
+pub fn summarize_log(simulator: Simulator, tally: Tally) -> Text {
+  places = simulator.places
+  var rows = List<List<Text>>(), longest_wait = 0
+  for index, change in simulator.scenario.changes.keys() {
+    due = simulator.due(index)
+    began = tally.began.get(change) else {
+      rows.push([change, "{due}", "-", "-", "-"])
+      continue
+    }
+
+    longest_wait = max(longest_wait, began - due)
+    if places.freed.get(change) is some(freed) {
+      rows.push([change, "{due}", "{began}", "{freed}", tally.last_awaited.get(change) else "-"])
+    } else {
+      rows.push([
+        change,
+        "{due}",
+        "{began}",
+        if places.holders.has(change) { "held" } else { "-" },
+        "-",
+      ])
+    }
+  }
+
+  "Coordinator's log\n{tabulate(["CHANGE", "DUE", "BEGAN", "FREED", "LAST AWAITED"], rows)}"
+    + "\nMost places held at once: {places.most_held}"
+    + "\nLongest wait to begin: {longest_wait}"
+    + "\nChanges not begun: {rows.size - tally.began.size}\n"
 }
 
 pub fn tabulate(heading: List<Text>, take rows: List<List<Text>>) -> Text {

@@ -1,4 +1,5 @@
 import ./network { Faults }
+import ./places { Limit }
 import ./protocol { Outcome }
 import ./samples { payroll }
 import ./simulator { Conditions }
@@ -11,9 +12,15 @@ fn section(summary: Str, title: Str) -> List<Text> {
 }
 
 // Runs the payroll on a bad network with random crashes, and stops it partway.
-fn stopped_run(seed: u64, stop: u8) -> (Simulator, List<Step>, Text) {
+fn stopped_run(seed: u64, stop: u8, log_limit: Limit? = none) -> (Simulator, List<Step>, Text) {
   bureau = scenario.parse(payroll)
-  chosen = Conditions { gap: 3, faults: Faults { lose: 5, delay: 5, duplicate: 5 }, seed }
+  chosen = Conditions {
+    gap: 3,
+    log_limit,
+    faults: Faults { lose: 5, delay: 5, duplicate: 5 },
+    seed,
+  }
+
   crashes = simulator.random_crashes(bureau, chosen, chance: 3)
   var run = Simulator(bureau, Conditions { ..chosen, crashes })
   var steps = List<Step>(), tally = Tally()
@@ -22,7 +29,7 @@ fn stopped_run(seed: u64, stop: u8) -> (Simulator, List<Step>, Text) {
     steps.push(step)
   }
 
-  summary = summarize(run, tally)
+  summary = "{summarize(run, tally)}\n{summarize_log(run, tally)}"
   (run, steps, summary)
 }
 
@@ -78,4 +85,52 @@ test "the report gives each change's outcome, and what each system did" (seed: u
 
 fn in_words(outcome: Outcome?) -> Str {
   if outcome == :commit { "committed" } else if outcome == :abort { "aborted" } else { "undecided" }
+}
+
+// Of the systems that the coordinator heard from since it last recovered, the last one to be heard
+// for the first time.
+fn last_to_acknowledge(steps: [Step]) -> Text? {
+  var heard = List<Text>()
+  for step in steps {
+    if step.node == :coordinator and step.action == :recover { heard.clear() }
+    if step.action is :receive(:reply(name, :acknowledgment)) { heard.push_unique(name) }
+  }
+
+  heard.last()
+}
+
+type SmallLimit = Int where 1 <= it <= 4
+
+test "the log's report says when each change began and gave its place back" (
+  seed: u64,
+  stop: u8,
+  log_limit: SmallLimit?,
+) {
+  (run, steps, summary) = stopped_run(seed, stop, log_limit)
+  var expected = List<Text>(), waits = List<Int>()
+  for index, change in run.scenario.changes.keys() {
+    own = steps.filter(step => step.change == change)
+    began = own.first()?.time else {
+      expected.push("{change} {3 * index} - - -")
+      continue
+    }
+
+    waits.push(began - 3 * index)
+    ending: Text = if run.places.freed.get(change) is some(freed) {
+      "{freed} {last_to_acknowledge(own) else "-"}"
+    } else if change == "check-eve" {
+      "- -"
+    } else {
+      "held -"
+    }
+
+    expected.push("{change} {3 * index} {began} {ending}")
+  }
+
+  expect section(summary, "Coordinator's log") == expected
+  expect summary.lines().last_items(3) == [
+    "Most places held at once: {run.places.most_held}",
+    "Longest wait to begin: {waits.max() else 0}",
+    "Changes not begun: {5 - waits.size}",
+  ]
 }

@@ -94,6 +94,7 @@ pub type Simulator {
   pub readonly places: Places,
   pub readonly step_count: Int = 0,
   pub readonly early_crashes: List<Crash> = [],  // Those that came before the first step.
+  gap: u32,
   agenda: Agenda<Task>,
   upcoming: Deque<(Ticks, Text)> = Deque(),  // The changes that aren't on the agenda yet, and when.
   blocked: Text? = none,  // The change that's off the agenda until a place is freed.
@@ -106,9 +107,17 @@ pub fn Simulator.new(scenario: Scenario, conditions: Conditions) -> Simulator {
   machines = Map.of(scenario.nodes(), node => (node, Machine {}))
   network = Network(conditions.faults, conditions.seed)
   places = Places(conditions.log_limit)
-  var simulator = Simulator { scenario, places, agenda: Agenda.new(), network, machines }
+  var simulator = Simulator {
+    scenario,
+    places,
+    gap: conditions.gap,
+    agenda: Agenda.new(),
+    network,
+    machines,
+  }
+
   for index, change in scenario.changes.keys() {
-    simulator.upcoming.push_back((index * conditions.gap, change))
+    simulator.upcoming.push_back((simulator.due(index), change))
   }
 
   simulator.schedule_next_change()
@@ -119,6 +128,9 @@ pub fn Simulator.new(scenario: Scenario, conditions: Conditions) -> Simulator {
   simulator.early_crashes = simulator.crash_as_planned()
   simulator
 }
+
+// The tick that's planned for the change at this position in the scenario.
+pub fn Simulator.due(self, index: Int) -> Ticks { index * @gap }
 
 // Runs until nothing more can happen, and shows `observe` each step.
 pub fn Simulator.run(edit self, observe: fn(Step)) {

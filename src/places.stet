@@ -9,12 +9,17 @@ pub type Places {
   pub readonly freed: Map<Text, Ticks> = Map(),  // When each change gave its place back.
   pub readonly most_held: Size = 0,
 }
+  // Rule 9: no more changes hold places than the limit allows.
+  claim @holders.size <= @most_held
+  claim if @limit is some(limit) { @most_held <= limit }
 
 pub fn Places.new(limit: Limit?) -> Places { Places { limit } }
 
 pub fn Places.is_full(self) -> Bool { @limit is some(limit) and @holders.size >= limit }
 
 pub fn Places.occupy(edit self, change: Text) {
+  proved require not @is_full()
+
   @holders.add(change)
   @most_held = max(@most_held, @holders.size)
 }

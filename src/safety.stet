@@ -82,6 +82,18 @@ pub proof fn readers_are_left_alone(transaction: Transaction, name: Name, reques
   claim not transaction.participants[name].has_record()
 }
 
+// Whether the change has a writer, and the coordinator still remembers it or has a record of it.
+pub spec fn Transaction.needs_place(self) -> Bool {
+  has_writer(@participants)
+    and (@coordinator.stage is :voting | :completing(_)
+      or @coordinator.log.initiation is not none
+      or @coordinator.log.commit is not none)
+}
+
+spec fn has_writer(participants: Map<Name, Participant>) -> Bool {
+  any _, system in participants { system.role != :read_only }
+}
+
 // Whether the coordinator has ever received this system's acknowledgment.
 pub spec fn Transaction.is_acknowledged_by(self, name: Name) -> Bool { @acknowledged.has(name) }
 

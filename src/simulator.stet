@@ -4,7 +4,7 @@ import random
 import ./agenda { Agenda, Ticks }
 import ./network { Faults, Network }
 import ./places { Limit, Places }
-import ./protocol { Effects, Message }
+import ./protocol { Effects, Message, Record }
 import ./scenario { Scenario }
 import ./transaction { Event, Node, Transaction }
 
@@ -102,8 +102,28 @@ pub type Simulator {
   machines: Map<Node, Machine>,
   crashes: Map<Int, List<Crash>> = Map(),  // By the step that they follow.
 }
+  // A change holds a place for just as long as it needs one.
+  claim every change: Text {
+    @places.holders.has(change)
+      == (@transactions.get(change) is some(transaction) and transaction.needs_place())
+  }
+  // Rule 10: a change is off the agenda only while the log is full.
+  claim @blocked is none or @places.is_full()
+
+// Rule 9: whatever the coordinator's writes have left on its disk belongs to a change with a place,
+// and the places are within the limit.
+pub proof fn records_fit_in_the_log(simulator: Simulator, change: Text, record: Record) {
+  claim if simulator.transactions.get(change) is some(transaction)
+      and transaction.keeps(:coordinator, record) {
+    simulator.places.holders.has(change)
+  }
+
+  claim if simulator.places.limit is some(limit) { simulator.places.holders.size <= limit }
+}
 
 pub fn Simulator.new(scenario: Scenario, conditions: Conditions) -> Simulator {
+  claim result.places.limit == conditions.log_limit
+
   machines = Map.of(scenario.nodes(), node => (node, Machine {}))
   network = Network(conditions.faults, conditions.seed)
   places = Places(conditions.log_limit)
@@ -139,6 +159,8 @@ pub fn Simulator.run(edit self, observe: fn(Step)) {
 
 // Returns none once the run is over.
 pub fn Simulator.advance(edit self) -> Step? {
+  claim @places.limit == old @places.limit
+
   // Once a run is over, only a killed node is down.
   claim if result is none {
     every node, _ in @machines { @is_up(node) or @is_dead(node) }
@@ -264,6 +286,9 @@ pub fn Simulator.is_up(self, node: Node) -> Bool {
 pub fn Simulator.is_dead(self, node: Node) -> Bool { @machines[node].up_from is none }
 
 fn Simulator.begin(edit self, name: Text) -> Effects {
+  require not @transactions.has(name)
+  proved require not (@places.is_full() and @scenario.changes[name].needs_place())
+
   change = @scenario.changes[name]
   (transaction, effects) = Transaction.begin(change.members, change.refusers)
   nodes = transaction.nodes()
@@ -293,16 +318,12 @@ fn Simulator.schedule_next_change(edit self) {
 fn Simulator.apply(edit self, change: Text, event: Event) -> Effects {
   edit transaction = @transactions[change]
   effects = transaction.step(event)
-  if transaction.coordinator.is_cleared() { @free_place(change) }
-  effects
-}
+  is_freed = transaction.coordinator.is_cleared() and @places.free(change, @agenda.now)
 
-// The place can be taken from the next tick on. No other change can take it sooner, since a tick's
-// beginnings come before any step that frees a place, and a crash that frees one outlasts its tick.
-fn Simulator.free_place(edit self, change: Text) {
-  if @places.free(change, @agenda.now) and @blocked.take() is some(next) {
-    @schedule(1, :coordinator, next, :begin)
-  }
+  // The place can be taken from the next tick on. Nothing can take it sooner, since a tick's
+  // beginnings come before any step that frees a place, and a crash outlasts its tick.
+  if is_freed and @blocked.take() is some(next) { @schedule(1, :coordinator, next, :begin) }
+  effects
 }
 
 // Real nodes would retry a dead peer forever. Those retries are left out, so that a run ends.

@@ -40,6 +40,7 @@ pub type Transaction {
     }
   }
   claim every name, system in @participants { system.name == name }
+  claim @coordinator.log.is_empty() or has_writer(@participants)
   claim every _, system in @participants { system_is_sound(system, @sent, @outcome) }
   claim every name: Name {
     if @acknowledged.has(name) { @sent.has(:reply(name, :acknowledgment)) }
@@ -70,6 +71,7 @@ pub fn Transaction.begin(members: Map<Name, Role>, refusers: Set<Name>) -> (Tran
   claim every name: Name { not result.0.acknowledged.has(name) }
   claim identical(result.0.disks, Disks.blank().with_writes(:coordinator, result.1.writes))
   claim result.1.writes.size <= 1
+  claim result.0.needs_place() == any _, role in members { role != :read_only }
   claim every message in result.1.messages { result.0.sent.has(message) }
   claim every name, role in members {
     result.0.participants.get(name) is some(system)
@@ -122,6 +124,9 @@ pub fn Transaction.step(edit self, event: Event) -> Effects {
   claim every name, was in old @participants {
     if was.stage == :forgotten { @participants.get(name) == was }
   }
+
+  // Rule 9: a change needs its place until it's cleared, and never again.
+  claim @needs_place() == ((old self).needs_place() and not @coordinator.is_cleared())
 
   // An event leaves the other nodes alone.
   claim event.node() == :coordinator or identical(@coordinator, old @coordinator)

@@ -32,3 +32,17 @@ done
 
 bureau 5 > small
 expect_to_settle small --gap 0 --lose 99 --delay 100 --duplicate 100 --crash-rate 100
+
+# Nor may a full log, however long its changes wait. In the first run, they all wait a million ticks
+# for c.
+for options in "--crash c@0+1000000" "--gap 0 --crash-rate 100" "--gap 1 --lose 5 --crash-rate 5"; do
+  timeout 30 "$PROGRAM" run larger --log-limit 2 --log-report $options > out ||
+    { echo "failed or too slow: $options"; exit 1; }
+  [ "$(grep -Ec 'a committed, c committed|a aborted, c aborted' out)" = 50000 ]
+  [ "$(grep -Ec '^  employee-[0-9]+ +[0-9]+ +[0-9]+ +[0-9]+ +[ac]$' out)" = 50000 ]
+  grep -q '^Most places held at once: 2$' out
+done
+
+# With c dead, no place ever comes back.
+timeout 30 "$PROGRAM" run larger --kill c@0 --log-limit 1000 --log-report > out
+[ "$(tail -n 1 out)" = "Changes not begun: 49000" ]

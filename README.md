@@ -42,6 +42,41 @@ A scenario lists systems, the changes that span them, and any votes against a ch
     change hire-ada ledger pensions tax-codes
     refuse hire-ada pensions   # pensions votes no
 
+## Sizing the coordinator's log
+
+A change holds one place in the coordinator's log, unless all of its systems only read. It takes the
+place when it begins, and gives it back once the coordinator has forgotten it and has none of its
+records on disk. To see how many places an outage ties up, run it with no limit. Here bank is down
+for 100 ticks:
+
+    tmp/commits run examples/payroll.txt --crash bank@28+100 --log-report
+
+The report ends with:
+
+    Coordinator's log
+      CHANGE     DUE  BEGAN  FREED  LAST AWAITED
+      hire-ada   0    0      9      ledger
+      pay-bo     20   20     127    bank
+      enroll-cy  40   40     47     -
+      retire-di  60   60     77     pensions
+      check-eve  80   80     -      -
+
+    Most places held at once: 2
+    Longest wait to begin: 0
+    Changes not begun: 0
+
+pay-bo holds its place until bank is back and acknowledges, so this outage needs two places. With
+fewer, a change waits for a place, and every later change waits behind it.
+
+    # with one place, enroll-cy waits 88 ticks
+    tmp/commits run examples/payroll.txt --crash bank@28+100 --log-limit 1 --log-report
+
+    # ledger dies, so the only place never comes back, and four changes never begin
+    tmp/commits run examples/payroll.txt --kill ledger@13 --log-limit 1 --log-report
+
+    # every way to crash one node while changes wait for a place
+    tmp/commits sweep examples/payroll.txt --gap 0 --log-limit 1
+
 ## What's proved
 
 These hold for a change across any number of systems, with any crashes and timeouts, and with
@@ -69,10 +104,19 @@ that nobody forges a message.
 The nodes' rules are in src/coordinator.stet and src/participant.stet, and src/transaction.stet
 joins them. The claims are there, and in src/safety.stet, src/disks.stet and src/retention.stet.
 
-The proofs stop at one change, and at what a node does about one event. They don't say that a
-message ever arrives or that a timer fires. Of the simulator, which chooses the events, just one
-thing is proved: when a run is over, every node is up or else down for good. That it only delivers
-messages that a node produced is checked on every delivery.
+Those proofs stop at one change, and at what a node does about one event. They don't say that a
+message ever arrives or that a timer fires. Of the simulator, which chooses the events, just these
+are proved, for any number of changes and through any crashes. Their claims are in
+src/simulator.stet and src/places.stet.
+
+- No more changes hold places in the coordinator's log than the limit allows.
+- Every change with a record on the coordinator's disk holds a place.
+- A change that has begun holds a place just while the coordinator remembers it or has a record of
+  it on disk, and never if all of its systems only read.
+- When a run is over, every node is up or else down for good.
+
+That the simulator only delivers messages that a node produced is checked on every delivery, and
+that a change begins only once is checked on every beginning.
 
 ## What's only tested
 
@@ -85,6 +129,11 @@ messages that a node produced is checked on every delivery.
 - The simulator passes on each write and message that a node lists, at the ticks that NOTES.md
   gives. A node that's down does nothing, and one that restarts reads its log first. Random runs are
   checked against a timetable and a model of the disks.
-- A run's work grows in proportion to its steps and crashes.
+- An outage lasts as long as it was told to, and the later of two restarts wins.
+- A full log only delays a change's beginning, in the scenario's order, until the tick after a place
+  is freed. If no node is killed, every change begins and ends, and every place comes back. A limit
+  that's as high as the most places held without one changes nothing.
+- A run's work grows in proportion to its steps and crashes, however long its changes wait.
+- The ticks, names and totals that `--log-report` shows.
 - The report's adding up and wording, the trace, the sweep's runs and counts, the rates of random
   faults, the scenario reader and the command line.

@@ -1,8 +1,12 @@
 # Notes
 
 ## Open questions
-- **Should `--crash bank@+5` be refused?** A step may have a sign, so this has always meant step 5,
-  and it still does. But it now looks like an outage of 5 ticks whose step was left out.
+- **What should `--make-room` do when the longest holder isn't finished?** The ticket closes out the
+  change that has held its place longest. But if that one still awaits a vote or an acknowledgment,
+  discarding its records breaks rules 3 and 4: a system could ask, hear "no record", and presume the
+  wrong outcome. So it's passed over, and the longest holder that awaits nobody is closed out. If
+  there's none, the change waits until there is one, or until a place is freed. So the option saves
+  the wait for a flush, but never the wait for a system that's down. Is that what the bureau wants?
 
 ## Rules that must always hold
 1. A change is never committed in one system and aborted in another, and its outcome never changes.
@@ -20,6 +24,9 @@
     ends, and every place comes back.
 11. A run's work is in proportion to its steps and crashes, however many changes wait and for however
     long.
+12. A change that was closed out never comes back after a crash.
+13. A change is closed out only for one that's waiting for a place. Where no change would wait for
+    one, `--make-room` changes nothing.
 
 ## Other rules
 - A no vote isn't an acknowledgment. A system that presumes commit is told of the abort and waited
@@ -42,6 +49,7 @@
 - A crash loses a node's lazy writes, its unsent messages, and work that it hasn't voted on. A crash
   after step 0 comes before the run, and one after a step that's never reached does nothing. So does
   one of a node that's been killed.
+- In `--crash` and `--kill`, a step is plain digits with no sign.
 - `--crash NODE@STEP+TICKS` restarts the node TICKS ticks after that crash. TICKS is plain digits,
   from 1 to 1,000,000, and `--kill` takes none. Every other crash lasts 25 ticks. A node that crashes
   while it's down restarts at the later of its two times.
@@ -56,6 +64,12 @@
   change waits behind it, even one that only reads. Waiting takes no steps. If no place ever frees,
   the run ends with those changes "not begun".
 - A place that's freed during a tick can be taken from the next tick on, once the coordinator is up.
+- With `--make-room`, one change is closed out for each that finds no place: the first to have begun,
+  of those whose end record is buffered. That's one step of a running coordinator, at the point in the
+  tick where the waiting change would have begun. It forces the end record and frees the place, and no
+  flush follows. The record then counts once, as forced, though one that a crash lost stays lazy.
+- If no end record is buffered then, the waiting change tries again in the tick after one is. It
+  closes nothing out if a place has been freed by that time.
 - In `--log-report`, DUE is the tick that `--gap` plans. LAST AWAITED is the system whose
   acknowledgment ended the coordinator's last wait, and is shown only once the place is freed. The
   longest wait is among changes that began, and includes waiting for a coordinator that's down. With

@@ -112,9 +112,8 @@ fn read_conditions(scenario: Scenario, options: RunOptions) -> Conditions {
 
 fn read_crash(scenario: Scenario, text: Str, is_permanent: Bool) -> Crash {
   (name, timing) = text.cut_last('@')
-  length = timing?.trim_prefix("+").cut('+').1  // A + at the start is just the step's sign.
-  digits = if length is some(ticks) { timing?.trim_suffix("+{ticks}") } else { timing }
-  if digits?.to_int() is some(number) and Size.of(number) is some(after_step) {
+  (digits, length) = (timing else "").cut('+')
+  if digits.parse_digits(10) is some(number) and Size.of(number) is some(after_step) {
     node = scenario.nodes().first_where(node => node.name() == name)
       else fail InvalidInput { message: "no node is called {name}" }
     ticks = length else return Crash { node, after_step, is_permanent }

@@ -290,10 +290,19 @@ test "a node's name may have an @" with scenarios {
   })
 }
 
-test "a node's name may have a +, and so may a step" with scenarios {
+test "a node's name may have a +" with scenarios {
   with_tool(() => {
-    expect traced("plus-sign --crash c+1@{each("3", "+3", "3+25", "+3+25")}", "recovers")
+    expect traced("plus-sign --crash c+1@{each("3", "3+25")}", "recovers")
       == ["  10    26  x: c+1 recovers from its log"]
+  })
+}
+
+test "a step can't have a sign" with scenarios {
+  crash = "ledger@{each("+5", "+3", "+3+25", "+0", "-0", "-0+5")}"
+  stderr = "commits: expected NODE@STEP, as in coordinator@12, and not {crash}\n"
+  with_tool(() => {
+    expect run_command("run payroll --trace --{each("crash", "kill")} {crash}")
+      == CommandResult { exit_code: 2, stderr }
   })
 }
 

@@ -75,6 +75,17 @@ pub fn Coordinator.flush(edit self) {
   if @stage == :forgotten { @log = Log {} }
 }
 
+// Whether all that keeps the records is an end record in the buffer.
+pub fn Coordinator.can_close_out(self) -> Bool { @stage == :forgotten and not @log.is_empty() }
+
+// Forces the buffered end record, so that the records needn't wait for the flush. It can't be done
+// any sooner: a system that's still awaited would hear "no record", and might presume wrongly.
+pub fn Coordinator.close_out(edit self) -> Effects {
+  if not @can_close_out() { return Effects {} }
+  @log = Log {}
+  Effects { writes: [:forced(:end)] }
+}
+
 pub fn Coordinator.crash(edit self) { self = Coordinator { log: @log, stage: :crashed } }
 
 // Acknowledgments aren't logged, so recovery collects them all again.

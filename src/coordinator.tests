@@ -83,3 +83,21 @@ test "recovery ends a commit record that names nobody" {
   coordinator.crash()
   expect coordinator.recover() == ends
 }
+
+test "closing out forces the buffered end record, once, and a crash brings nothing back" {
+  var coordinator = committed("a c r").0
+  _ = coordinator.receive("a", :acknowledgment)
+  expect coordinator.close_out() == Effects { writes: [:forced(:end)] }
+  expect coordinator.is_cleared() and coordinator.close_out() == Effects {}
+  coordinator.crash()
+  expect coordinator.recover() == Effects {} and coordinator.is_cleared()
+}
+
+test "a change that awaits a vote, an acknowledgment or recovery can't be closed out" {
+  var aborted = begun("c").0, crashed = committed("c").0
+  _ = aborted.time_out()
+  crashed.crash()
+  before = each(begun("a").0, begun("c").0, committed("a c").0, aborted, crashed)
+  var coordinator = copy before
+  expect coordinator.close_out() == Effects {} and coordinator == before
+}

@@ -52,7 +52,8 @@ spec fn Disks.after(self, event: Event, writes: [Write]) -> Disks {
   buffered = @buffered.difference(pending)
   settled = match event {
     :local(_, :flush) => Disks { durable: @durable.union(pending), buffered }
-    :local(_, :crash) => Disks { durable: @durable, buffered }
+    // Closing out takes the end record from the buffer, and lists it as forced.
+    :local(_, :crash) | :close_out => Disks { durable: @durable, buffered }
     else => self
   }
 
@@ -103,7 +104,7 @@ spec fn Disks.outcome_at(self, node: Node) -> Outcome? {
 spec fn Event.node(self) -> Node {
   match self {
     :deliver(:request(name, _)) => :system(name)
-    :deliver(:reply(_, _)) => :coordinator
+    :deliver(:reply(_, _)) | :close_out => :coordinator
     :local(node, _) => node
   }
 }

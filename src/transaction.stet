@@ -14,8 +14,8 @@ pub fn Node.name(self) -> Text {
   if self is :system(name) { name } else { "coordinator" }
 }
 
-// Everything that can happen to a transaction.
-pub type Event = deliver(Message) | local(Node, Incident)
+// Everything that can happen to a transaction. Only the coordinator closes one out.
+pub type Event = deliver(Message) | local(Node, Incident) | close_out
 pub type Incident = time_out | flush | crash | recover
 
 pub type Transaction {
@@ -108,7 +108,7 @@ fn enlist(members: Map<Name, Role>, refusers: Set<Name>) -> Map<Name, Participan
 pub fn Transaction.allows(self, event: Event) -> Bool {
   match event {
     :deliver(message) => @sent.has(message)
-    :local(:coordinator, _) => true
+    :local(:coordinator, _) | :close_out => true
     :local(:system(name), _) => @participants.has(name)
   }
 }
@@ -186,10 +186,16 @@ pub fn Transaction.step(edit self, event: Event) -> Effects {
     old @coordinator.has_resumed or old @coordinator.stage == :crashed
   }
 
-  // The disks change by just the writes that the step lists, and no write is counted twice.
+  // The disks change by just the writes that the step lists. No write is listed twice, except that
+  // closing out forces the end record that's in the buffer.
   claim identical(@disks, (old @disks).after(event, result.writes))
   claim every write in result.writes {
-    result.writes.count_of(write) == 1 and (old @disks).lacks(event.node(), write)
+    result.writes.count_of(write) == 1
+      and (event == :close_out or (old @disks).lacks(event.node(), write))
+  }
+
+  claim if event == :close_out {
+    result.writes == if (old self).buffers(:coordinator, :end) { [:forced(:end)] } else { [] }
   }
 
   // A record names the same systems from when it's forced until it goes.
@@ -226,6 +232,7 @@ pub fn Transaction.step(edit self, event: Event) -> Effects {
     :deliver(:request(name, request)) => @deliver_request(name, request)
     :local(:coordinator, incident) => @at_coordinator(incident)
     :local(:system(name), incident) => @at_participant(name, incident)
+    :close_out => @close_out()
   }
 }
 
@@ -293,6 +300,12 @@ fn Transaction.at_coordinator(edit self, incident: Incident) -> Effects {
   @disks = proof_only(@disks.after(:local(:coordinator, incident), effects.writes))
   @outcome = effects.outcome else @outcome
   @sent.extend(effects.messages)
+  effects
+}
+
+fn Transaction.close_out(edit self) -> Effects {
+  effects = @coordinator.close_out()
+  @disks = proof_only(@disks.after(:close_out, effects.writes))
   effects
 }
 

@@ -26,6 +26,7 @@ pub data Crash {
 pub data Conditions {
   gap: u32 = 20,  // The changes begin this many ticks apart.
   log_limit: Limit? = none,
+  makes_room: Bool = false,  // Whether a change that finds no place has another closed out.
   crashes: List<Crash> = [],
   faults: Faults = Faults {},
   seed: u64 = 1,
@@ -58,6 +59,7 @@ pub type Action =
   | miss(Message)  // It arrived while the node was down.
   | time_out
   | flush
+  | close_out
   | recover
 
 // One thing that one node did. Each message is sent in a step of its own, after the step whose
@@ -95,9 +97,11 @@ pub type Simulator {
   pub readonly step_count: Int = 0,
   pub readonly early_crashes: List<Crash> = [],  // Those that came before the first step.
   gap: u32,
+  makes_room: Bool,
   agenda: Agenda<Task>,
   upcoming: Deque<(Ticks, Text)> = Deque(),  // The changes that aren't on the agenda yet, and when.
-  blocked: Text? = none,  // The change that's off the agenda until a place is freed.
+  blocked: Text? = none,  // The change that's off the agenda until a place is freed, or can be.
+  closable: Set<Text> = Set(),  // The changes that may be closed out to make room.
   network: Network,
   machines: Map<Node, Machine>,
   crashes: Map<Int, List<Crash>> = Map(),  // By the step that they follow.
@@ -131,6 +135,7 @@ pub fn Simulator.new(scenario: Scenario, conditions: Conditions) -> Simulator {
     scenario,
     places,
     gap: conditions.gap,
+    makes_room: conditions.makes_room,
     agenda: Agenda.new(),
     network,
     machines,
@@ -180,8 +185,7 @@ pub fn Simulator.advance(edit self) -> Step? {
 
 // Returns none if there turns out to be nothing to do.
 fn Simulator.perform(edit self, take task: Task) -> Step? {
-  action = try @admit(task)
-  Task { node, change, .. } = take task
+  Task { node, change, action, .. } = try @admit(task)
   var arrivals = List<Ticks>()
   effects = match action {
     :begin => @begin(change)
@@ -201,7 +205,11 @@ fn Simulator.perform(edit self, take task: Task) -> Step? {
       @set_timer(node, change)
       @apply(change, :local(node, :time_out))
     }
-    :flush => @apply(change, :local(node, :flush))
+    :flush => {
+      if not @transactions[change].has_record(node) { return none }  // It was closed out.
+      @apply(change, :local(node, :flush))
+    }
+    :close_out => @apply(change, :close_out)
   }
 
   for message in effects.messages { @schedule(0, node, change, :send(message)) }
@@ -213,23 +221,30 @@ fn Simulator.perform(edit self, take task: Task) -> Step? {
 
 // Says what becomes of a task, given its node's crashes. A crash loses the node's timers, flushes
 // and unsent messages, but not what comes from outside. A change waits for the coordinator,
-// and then for a place in its log.
-fn Simulator.admit(edit self, task: Task) -> Action? {
+// and then for a place in its log. If another can be closed out for it, that takes its turn.
+fn Simulator.admit(edit self, take task: Task) -> Task? {
   is_up = @is_up(task.node)
   match task.action {
-    :receive(message) => if is_up { task.action } else { :miss(message) }
+    :receive(message) => if is_up { task } else { Task { ..task, action: :miss(message) } }
     :begin if is_up => {
-      if not (@places.is_full() and @scenario.changes[task.change].needs_place()) { return :begin }
+      if not (@places.is_full() and @scenario.changes[task.change].needs_place()) { return task }
       @blocked = task.change
-      none
+      Task { ..task, change: try @oldest_closable(), action: :close_out }
     }
     :begin => {
       restart = try @machines[task.node].up_from
       @schedule(restart - @agenda.now, task.node, task.change, :begin)
       none
     }
-    else => if task.crash_count == @machines[task.node].crash_count { task.action } else { none }
+    :close_out => panic("closing out is never scheduled")
+    else => if task.crash_count == @machines[task.node].crash_count { task } else { none }
   }
+}
+
+// The one that has held its place longest. Each is flushed within a few ticks, and a tick has at
+// most one search, so none is looked at more than a few times.
+fn Simulator.oldest_closable(self) -> Text? {
+  @closable.keys().min_by(change => @transactions.position(change) else panic("it has begun"))
 }
 
 // Returns the crashes that happen. A killed node can't crash again.
@@ -319,10 +334,15 @@ fn Simulator.apply(edit self, change: Text, event: Event) -> Effects {
   edit transaction = @transactions[change]
   effects = transaction.step(event)
   is_freed = transaction.coordinator.is_cleared() and @places.free(change, @agenda.now)
+  is_closable = @makes_room and transaction.coordinator.can_close_out()
+  if is_closable { @closable.add(change) } else { @closable.swap_remove(change) }
 
-  // The place can be taken from the next tick on. Nothing can take it sooner, since a tick's
-  // beginnings come before any step that frees a place, and a crash outlasts its tick.
-  if is_freed and @blocked.take() is some(next) { @schedule(1, :coordinator, next, :begin) }
+  // The waiting change tries again in the next tick. Nothing can take a place sooner: a tick's
+  // beginnings come before any step that frees one, or end with it, and a crash outlasts its tick.
+  if (is_freed or is_closable) and @blocked.take() is some(next) {
+    @schedule(1, :coordinator, next, :begin)
+  }
+
   effects
 }
 

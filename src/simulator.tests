@@ -82,24 +82,29 @@ fn Timetable.crashes_after(self, step: Int, planned: [Crash]) -> List<Crash> {
   crashes
 }
 
-// `room_from` is the first tick at which the log had room for the step's change.
+// `room_from` is the first tick at which the log had room for the step's change or, if the step
+// closes one out, at which there was one to close out.
 fn Timetable.check(edit self, step: Step, scenario: Scenario, gap: u32, room_from: Ticks) {
   Step { time, node, change, action, .. } = step
   is_down = @killed.has(node) or time < (@restarts.get(node) else 0)
   expect is_down == (action is :miss(_))
 
-  turn = if action == :recover { 0 } else if action == :begin { 1 } else { 2 }
+  turn = if action == :recover { 0 } else if action is :begin | :close_out { 1 } else { 2 }
   expect @latest <= (time, turn)
   @latest = (time, turn)
 
   match action {
     :begin => {
       expect scenario.changes.keys().find(change) == @begun_count
-      earliest = max(Int(gap) * @begun_count, max(@last_beginning, room_from))
+      expect time == @next_turn(gap, room_from)
       (@begun_count, @last_beginning) = (@begun_count + 1, time)
-      expect time == earliest or (time > earliest and time == @restarts.get(node))
       @timers[(node, change)] = time
       for name, _ in scenario.changes[change].members { @timers[(:system(name), change)] = time }
+    }
+    :close_out => {
+      expect node == :coordinator and time == @next_turn(gap, room_from)
+      expect step.effects == Effects { writes: [:forced(:end)] }
+      @due.retain(due => (due.node, due.change, due.action) != (node, change, :flush))
     }
     :time_out => {
       expect @timers.get((node, change)) == time - if node == :coordinator { 10 } else { 15 }
@@ -131,6 +136,12 @@ fn Timetable.check(edit self, step: Step, scenario: Scenario, gap: u32, room_fro
   for crash in step.crashes { @crash(crash, time) }
 }
 
+// The tick at which the next change begins, or has another closed out for it.
+fn Timetable.next_turn(self, gap: u32, room_from: Ticks) -> Ticks {
+  earliest = max(Int(gap) * @begun_count, max(@last_beginning, room_from))
+  max(earliest, @restarts.get(:coordinator) else 0)
+}
+
 fn Timetable.cross_off(edit self, due: Due) {
   expect @due.has(due)
   if @due.find(due) is some(at) { _ = @due.remove(at) }
@@ -141,6 +152,8 @@ data ModelPlaces {
   held: Map<Text, List<Record>> = Map(),  // With the records that each has on disk.
   freed: Map<Text, Ticks> = Map(),
   most_held: Int = 0,
+  // Those with a buffered end record, and when each can be forced.
+  ending: Map<Text, Ticks> = Map(),
 }
 
 fn has_writer(change: scenario.Change) -> Bool {
@@ -157,6 +170,15 @@ fn ModelPlaces.room_from(self, change: scenario.Change, log_limit: Limit?) -> Ti
   if latest_first.get(limit - @held.size - 1) is some(time) { time + 1 } else { 0 }
 }
 
+// The first tick at which one could be closed out for this change. It's none if it mustn't be.
+fn ModelPlaces.closing_from(self, next: scenario.Change?, conditions: Conditions) -> Ticks? {
+  if not conditions.makes_room or @room_from(try next, conditions.log_limit) is not none {
+    return none
+  }
+
+  @ending.values().min()
+}
+
 fn ModelPlaces.follow(edit self, step: Step, scenario: Scenario) {
   if step.action == :begin and has_writer(scenario.changes[step.change]) {
     @held[step.change] = []
@@ -168,18 +190,24 @@ fn ModelPlaces.follow(edit self, step: Step, scenario: Scenario) {
     for write in step.effects.writes {
       expect @held.has(step.change)
       if write is :forced(record) { @held[step.change].push(record) }
+      if write == :lazy(:end) {
+        // Only recovery comes before a tick's beginnings.
+        @ending[step.change] = if step.action == :recover { step.time } else { step.time + 1 }
+      }
     }
 
     needs_no_record = step.effects.outcome == :abort and @held.get(step.change)?.is_empty() == true
-    if step.action == :flush or needs_no_record { ended.push(step.change) }
+    if step.action is :flush | :close_out or needs_no_record { ended.push(step.change) }
   }
 
   if step.crashes.any(crash => crash.node == :coordinator) {
     ended += @held.filter((_, records) => records.is_empty()).keys()
+    @ending.clear()
   }
 
   for change in ended {
     @held.swap_remove(change)
+    @ending.swap_remove(change)
     @freed[change] = step.time
   }
 }
@@ -188,15 +216,39 @@ fn ModelPlaces.follow(edit self, step: Step, scenario: Scenario) {
 fn audit(scenario: Scenario, conditions: Conditions) {
   var simulator = Simulator(scenario, conditions), logs = Map<(Text, Node), ModelLog>()
   var outcomes = Map<Text, Outcome>(), received = Set<(Text, Message)>(), timetable = Timetable {}
-  var model = ModelPlaces {}
+  var model = ModelPlaces {}, closed = Set<Text>()
   for crash in conditions.crashes {
     if crash.after_step == 0 { timetable.crash(crash, time: 0) }
   }
 
   while simulator.advance() is some(step) {
     expect step.crashes == timetable.crashes_after(step.number, conditions.crashes)
-    room_from = model.room_from(scenario.changes[step.change], conditions.log_limit)
-    expect step.action != :begin or room_from is not none
+    closing_from =
+      model.closing_from(scenario.changes.values().get(timetable.begun_count), conditions)
+    room_from = if step.action == :close_out {
+      closing_from
+    } else {
+      model.room_from(scenario.changes[step.change], conditions.log_limit)
+    }
+
+    expect step.action is not :begin | :close_out or room_from is not none
+
+    // The coordinator never takes up a change that it closed out, though it still answers
+    // inquiries.
+    if step.node == :coordinator and closed.has(step.change) {
+      expect step.action is :send(_) | :receive(_) | :miss(_) and step.effects.writes == []
+      expect step.effects.messages.all(message => message is :request(_, :no_record))
+    }
+
+    if step.action == :close_out {
+      expect step.change == scenario.changes.keys().first_where(change => model.ending.has(change))
+      closed.add(step.change)
+    } else if closing_from is some(time) and not timetable.killed.has(:coordinator) {
+      // No chance to make room is missed.
+      turn = timetable.next_turn(conditions.gap, time)
+      expect step.time < turn or (step.time == turn and step.action == :recover)
+    }
+
     timetable.check(step, scenario, conditions.gap, room_from else 0)
     model.follow(step, scenario)
     expect simulator.places.holders == Set.of(model.held.keys())
@@ -217,7 +269,7 @@ fn audit(scenario: Scenario, conditions: Conditions) {
         or members.all((name, _) => received.has((step.change, :reply(name, :yes))))
     }
 
-    if step.effects.writes.has(:lazy(:end)) {
+    if step.effects.writes.any(write => write is :lazy(:end) | :forced(:end)) {
       misled: protocol.Role = if outcomes.get(step.change) == :commit {
         :presumes_abort
       } else {
@@ -352,7 +404,9 @@ test "a full log only delays beginnings, through any outages and kills" (
 ) {
   kills = if killed is some(kill) { payroll_crashes([kill], is_permanent: true) } else { [] }
   crashes = payroll_outages(drawn) + kills
-  audit(scenario.parse(payroll), Conditions { gap, log_limit, crashes })
+  for makes_room in [false, true] {
+    audit(scenario.parse(payroll), Conditions { gap, log_limit, makes_room, crashes })
+  }
 }
 
 test "a full log's rules hold whichever step a short outage follows" {
@@ -368,7 +422,12 @@ test "a full log's rules hold whichever step a short outage follows" {
     change last c
     refuse refused a
     """)
-  conditions = Conditions { gap: each(0, 1, 2), log_limit: each(1, 2) }
+  conditions = Conditions {
+    gap: each(0, 1, 2),
+    log_limit: each(1, 2),
+    makes_room: each(false, true),
+  }
+
   node = each(bureau.nodes())
   for step in finished(bureau, conditions).1 {
     crashes: List<Crash> = [Crash { node, after_step: step.number, downtime: 1 }]
@@ -385,6 +444,61 @@ test "a limit that's never reached changes nothing" (
   (simulator, steps) = finished(bureau, endless)
   expect finished(bureau, Conditions { ..endless, log_limit: simulator.places.most_held }).1
     == steps
+}
+
+test "making room changes nothing if no change would wait for a place" (
+  drawn: List<(NodeIndex, EarlyStep, Outage)>,
+  log_limit: SmallLimit?,
+  gap: u8,
+) {
+  bureau = scenario.parse(payroll)
+  endless = Conditions { gap, crashes: payroll_outages(drawn) }
+  steps = finished(bureau, Conditions { ..endless, log_limit }).1
+  has_waited = steps != finished(bureau, endless).1
+  expect has_waited
+    or finished(bureau, Conditions { ..endless, log_limit, makes_room: true }).1 == steps
+}
+
+// The ticks at which changes begin or are closed out, in a run that makes room.
+fn turns(changes: Str, conditions: Conditions) -> List<Text> {
+  systems = "system a presumes-abort\nsystem c presumes-commit\nsystem r read-only"
+  bureau = scenario.parse("{systems}\n{changes}")
+  chosen = Conditions { ..conditions, makes_room: true }
+  audit(bureau, chosen)
+  finished(bureau, chosen).1
+    .filter(step => step.action is :begin | :close_out)
+    .map(
+      step => "{step.time} {if step.action == :begin { "begin" } else { "close" }} {step.change}"
+    )
+}
+
+test "a change isn't closed out until its votes and acknowledgments are in" {
+  // x is decided at tick 2, and acknowledged at tick 4.
+  conditions = Conditions { gap: each(0, 1, 2, 3, 4), log_limit: 1 }
+  expect turns("change x a c\nchange y a", conditions) == ["0 begin x", "5 close x", "6 begin y"]
+}
+
+test "a change that awaits a dead system is passed over, however long it has held its place" {
+  killed = Crash { node: :system("a"), after_step: 4, is_permanent: true }  // It has just voted.
+  conditions = Conditions { gap: 5, log_limit: 1, crashes: [killed] }
+  changes = "change x a\nchange y c\nchange z c"
+  expect turns(changes, conditions) == ["0 begin x"]
+  expect turns(changes, Conditions { ..conditions, log_limit: 2 })
+    == ["0 begin x", "5 begin y", "10 close y", "11 begin z"]
+}
+
+test "of changes that began in the same tick, the first is closed out first" {
+  // Once w has gone, x and y both end at tick 4.
+  changes = "change w a\nchange x a\nchange y a\nchange z a\nchange last a\nrefuse w a"
+  expect turns(changes, Conditions { gap: 0, log_limit: 3 })[3..]
+    == ["3 begin z", "5 close x", "6 begin last"]
+}
+
+test "nothing is closed out for a change that gets a place anyway" {
+  // At tick 2, x buffers its end record and y aborts with no record.
+  changes = "change x c\nchange y a\nchange z a\nrefuse y a"
+  expect turns(changes, Conditions { gap: 0, log_limit: 2 })
+    == ["0 begin x", "0 begin y", "3 begin z"]
 }
 
 test "a change waits for a crashed coordinator, but aborts without a crashed system" {
@@ -525,8 +639,10 @@ test "the rules hold as overlapping changes meet a bad network and crashes" (
 ) {
   set_time_limit(120s)
   bureau = scenario.parse(payroll)
-  for log_limit in [none, some(limit)] {
-    conditions = Conditions { gap, log_limit, faults: Faults { lose, delay, duplicate }, seed }
+  faults = Faults { lose, delay, duplicate }
+  logs: List<(Limit?, Bool)> = [(none, false), (limit, false), (limit, true)]
+  for (log_limit, makes_room) in logs {
+    conditions = Conditions { gap, log_limit, makes_room, faults, seed }
     audit(bureau, Conditions {
       ..conditions,
       crashes: random_crashes(bureau, conditions, crash_rate),
@@ -570,11 +686,13 @@ test "a node with many records can crash after every step at little cost" {
 test "waiting for a place costs no work, however long it lasts" {
   // The first change holds its place until c is back.
   outage = Crash { node: :system("c"), after_step: 0, downtime: 2000 }
-  chosen = Conditions { gap: each(0, 20), log_limit: 1, crashes: [outage] }
+  makes_room = each(false, true)
+  chosen = Conditions { gap: each(0, 20), log_limit: 1, makes_room, crashes: [outage] }
   expect_work_in_proportion(chosen, crash_rate: each(0, 10))
 }
 
 test "a log that's full for good ends the run at no cost" {
   killed = Crash { node: :system("c"), after_step: 0, is_permanent: true }
-  expect_work_in_proportion(Conditions { log_limit: 1, crashes: [killed] }, crash_rate: 0)
+  chosen = Conditions { log_limit: 1, makes_room: each(false, true), crashes: [killed] }
+  expect_work_in_proportion(chosen, crash_rate: 0)
 }

@@ -56,6 +56,7 @@ fn describe(action: Action) -> Text {
     :miss(message) => "is down and misses {incoming(message)}"
     :time_out => "times out"
     :flush => "flushes its log and discards the records"
+    :close_out => "closes it out to make room"
     :recover => "recovers from its log"
   }
 }

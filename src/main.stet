@@ -22,6 +22,7 @@ data RunOptions {
   stop: Size?,              // report after this many steps
   gap: u32 = 20,            // ticks between the starts of two changes
   log_limit: Limit?,        // places in the coordinator's log, if it's limited
+  make_room: Bool,          // when that log is full, force a finished change's end record
   log_report: Bool,         // report when each change held its place in that log
   lose: LossPercent = 0,    // chance that a message is lost
   delay: Percent = 0,       // chance that a message is late
@@ -34,6 +35,7 @@ data SweepOptions {
   depth: Size = 1,    // the most crashes in one run
   gap: u32 = 20,      // ticks between the starts of two changes
   log_limit: Limit?,  // places in the coordinator's log, if it's limited
+  make_room: Bool,    // when that log is full, force a finished change's end record
 }
 
 Command is cli.Cli
@@ -66,8 +68,13 @@ fn main() -> u8 {
 fn execute(command: Command) -> Text {
   match command {
     :run(file, options) => run(load(file), options)
-    :sweep(file, options) =>
-      Sweep.of(load(file), options.gap, options.depth, options.log_limit).summarize()
+    :sweep(file, options) => Sweep.of(
+      load(file),
+      options.gap,
+      options.depth,
+      options.log_limit,
+      options.make_room,
+    ).summarize()
   }
 }
 
@@ -101,6 +108,7 @@ fn read_conditions(scenario: Scenario, options: RunOptions) -> Conditions {
   chosen = Conditions {
     gap: options.gap,
     log_limit: options.log_limit,
+    makes_room: options.make_room,
     crashes,
     faults,
     seed: options.seed,

@@ -28,6 +28,9 @@ pub fn Tally.add(edit self, step: Step) {
     @last_awaited[step.change] = name
   }
 
+  // Closing out forces the end record that was counted when it was buffered.
+  if step.action == :close_out { @writes[step.node].lazy -= 1 }
+
   for write in step.effects.writes {
     edit counts = @writes.get_or_insert(step.node, WriteCounts {})
     match write {

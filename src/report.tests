@@ -12,11 +12,17 @@ fn section(summary: Str, title: Str) -> List<Text> {
 }
 
 // Runs the payroll on a bad network with random crashes, and stops it partway.
-fn stopped_run(seed: u64, stop: u8, log_limit: Limit? = none) -> (Simulator, List<Step>, Text) {
+fn stopped_run(
+  seed: u64,
+  stop: u8,
+  log_limit: Limit? = none,
+  makes_room: Bool = false,
+) -> (Simulator, List<Step>, Text) {
   bureau = scenario.parse(payroll)
   chosen = Conditions {
     gap: 3,
     log_limit,
+    makes_room,
     faults: Faults { lose: 5, delay: 5, duplicate: 5 },
     seed,
   }
@@ -42,6 +48,27 @@ test "the report counts each write that the steps list" (seed: u64, stop: u8) {
   })
 
   expect section(summary, "Disk writes") == expected
+}
+
+test "an end record counts as lazy unless it was closed out from the buffer" (seed: u64, stop: u8) {
+  (run, steps, summary) = stopped_run(seed, stop, log_limit: 1, makes_room: true)
+  var forced = 0, lost_or_flushed = 0, buffered = Set<Text>()
+  for step in steps {
+    if step.node == :coordinator {
+      forced += step.effects.writes.count(write => write is :forced(_))
+      if step.effects.writes.has(:lazy(:end)) { buffered.add(step.change) }
+      if step.action is :flush | :close_out { expect buffered.swap_remove(step.change) }
+      if step.action == :flush { lost_or_flushed += 1 }
+    }
+
+    if step.crashes.any(crash => crash.node == :coordinator) {
+      lost_or_flushed += replace(edit buffered, Set()).size
+    }
+  }
+
+  state = if run.is_up(:coordinator) { "" } else { " (down)" }
+  expect section(summary, "Disk writes")[0]
+    == "coordinator{state} {forced} {lost_or_flushed + buffered.size}"
 }
 
 test "the report prints every record that's kept, with its reason" (seed: u64, stop: u8) {
@@ -105,8 +132,9 @@ test "the log's report says when each change began and gave its place back" (
   seed: u64,
   stop: u8,
   log_limit: SmallLimit?,
+  makes_room: Bool,
 ) {
-  (run, steps, summary) = stopped_run(seed, stop, log_limit)
+  (run, steps, summary) = stopped_run(seed, stop, log_limit, makes_room)
   var expected = List<Text>(), waits = List<Int>()
   for index, change in run.scenario.changes.keys() {
     own = steps.filter(step => step.change == change)

@@ -17,11 +17,18 @@ data Endings {
 pub type Sweep { run_count: Int = 0, records_left: Int = 0, endings: Map<Text, Endings> }
 
 // Tries every run that has at most `depth` crashes.
-pub fn Sweep.of(scenario: Scenario, gap: u32, depth: Size, log_limit: Limit? = none) -> Sweep {
+pub fn Sweep.of(
+  scenario: Scenario,
+  gap: u32,
+  depth: Size,
+  log_limit: Limit? = none,
+  makes_room: Bool = false,
+) -> Sweep {
   var sweep = Sweep { endings: Map.of(scenario.changes.keys(), name => (name, Endings {})) }
   var plans: List<List<Crash>> = [[]]
   while plans.pop() is some(crashes) {
-    step_count = sweep.add_run(Simulator(scenario, Conditions { gap, log_limit, crashes }))
+    step_count =
+      sweep.add_run(Simulator(scenario, Conditions { gap, log_limit, makes_room, crashes }))
     if crashes.size == depth { continue }
     for after_step in (crashes.last()?.after_step else 1)..=step_count {
       for node in scenario.nodes() { plans.push(crashes + [Crash { node, after_step }]) }

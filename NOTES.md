@@ -79,7 +79,8 @@
 - `--stop` reports the moment right after its step. A node that has yet to restart is "(down)" there,
   even if that step is the run's last.
 - `--crash-rate` covers only as many steps as the run would take without it, and `--lose` stops at
-  99, so that every run ends.
+  99, so that every run ends. If no change would wait for a place, `--make-room` is left out of that
+  count, so that the same crashes are drawn.
 - A sweep's crashes may follow the same step, and may hit the same node. Each order counts as a run.
 - Discarding records isn't counted as a disk write. The coordinator's end record is.
 - A system or a change is declared above any line that names it, and no system is called coordinator.

@@ -1091,3 +1091,24 @@ test "a sweep makes room if it's told to" with scenarios {
     expect run_command("sweep payroll --gap 0 --make-room") == run_command("sweep payroll --gap 0")
   })
 }
+
+test "--make-room doesn't change the random crashes of a run in which nothing waits"
+    with scenarios {
+  // Without the crashes, a change would wait, and making room for it would change the run's length.
+  arguments =
+    "run payroll --trace --gap 7 --seed 0 --lose 10 --crash-rate 10 --log-limit 2 --log-report"
+  with_tool(() => {
+    plain = run_command(arguments)
+    expect plain.stdout.ends_with("Longest wait to begin: 0\nChanges not begun: 0\n")
+    expect run_command("{arguments} --make-room") == plain
+  })
+}
+
+test "--crash-rate covers the steps of a run that makes room" with scenarios {
+  options = "payroll --gap 0 --delay 30 --seed 2 --log-limit 1"
+  with_tool(() => {
+    steps = traced("{options} --make-room", ": ").size - 1  // Less the heading.
+    expect traced(options, ": ").size - 1 != steps
+    expect traced("{options} --make-room --crash-rate 100", "***").size == steps
+  })
+}

@@ -40,6 +40,17 @@ pub fn random_crashes(
   chance: network.Percent,
 ) -> List<Crash> {
   if chance == 0 { return [] }
+
+  // Rule 13: a change may wait in the rehearsal and not in the run. Making room mustn't then change
+  // how many steps the crashes cover.
+  if conditions.makes_room {
+    plain = Conditions { ..conditions, makes_room: false }
+    drawn = random_crashes(scenario, plain, chance)
+    if not has_wait(scenario, Conditions { ..plain, crashes: plain.crashes + drawn }) {
+      return drawn
+    }
+  }
+
   nodes = scenario.nodes()
   var rehearsal = Simulator(scenario, conditions), crashes = List<Crash>()
   var rng = random.new(~conditions.seed)  // The network draws from the seed itself.
@@ -50,6 +61,13 @@ pub fn random_crashes(
   })
 
   crashes
+}
+
+// Whether any change has to wait for a place.
+fn has_wait(scenario: Scenario, conditions: Conditions) -> Bool {
+  var simulator = Simulator(scenario, conditions)
+  while not simulator.has_blocked and simulator.advance() is not none {}
+  simulator.has_blocked
 }
 
 pub type Action =
@@ -101,6 +119,7 @@ pub type Simulator {
   agenda: Agenda<Task>,
   upcoming: Deque<(Ticks, Text)> = Deque(),  // The changes that aren't on the agenda yet, and when.
   blocked: Text? = none,  // The change that's off the agenda until a place is freed, or can be.
+  has_blocked: Bool = false,
   closable: Set<Text> = Set(),  // The changes that may be closed out to make room.
   network: Network,
   machines: Map<Node, Machine>,
@@ -228,7 +247,7 @@ fn Simulator.admit(edit self, take task: Task) -> Task? {
     :receive(message) => if is_up { task } else { Task { ..task, action: :miss(message) } }
     :begin if is_up => {
       if not (@places.is_full() and @scenario.changes[task.change].needs_place()) { return task }
-      @blocked = task.change
+      (@blocked, @has_blocked) = (task.change, true)
       Task { ..task, change: try @oldest_closable(), action: :close_out }
     }
     :begin => {

@@ -29,6 +29,18 @@ pub proof fn promises_are_on_disk(transaction: Transaction, name: Name) {
   }
 }
 
+// Rule 12: once its end record is on disk, the coordinator has nothing of a change.
+pub proof fn ended_changes_are_gone(transaction: Transaction, record: Record) {
+  require transaction.has_ended()
+
+  claim transaction.coordinator.is_cleared() and not transaction.needs_place()
+  claim not transaction.keeps(:coordinator, record)
+    and not transaction.buffers(:coordinator, record)
+}
+
+// Whether the coordinator's end record has been forced or flushed.
+pub spec fn Transaction.has_ended(self) -> Bool { @disks.durable.has((:coordinator, :end)) }
+
 // Whether the listed writes leave this record on the disk of one of the transaction's nodes.
 pub spec fn Transaction.keeps(self, node: Node, record: Record) -> Bool {
   (if node is :system(name) { @participants.has(name) }) and @disks.keeps(node, record)

@@ -132,6 +132,12 @@ pub type Simulator {
   }
   // Rule 10: a change is off the agenda only while the log is full.
   claim @blocked is none or @places.is_full()
+  claim every change: Text {
+    @closable.has(change)
+      == (@makes_room
+        and @transactions.get(change) is some(transaction)
+        and transaction.coordinator.can_close_out())
+  }
 
 // Rule 9: whatever the coordinator's writes have left on its disk belongs to a change with a place,
 // and the places are within the limit.
@@ -185,12 +191,25 @@ pub fn Simulator.run(edit self, observe: fn(Step)) {
 pub fn Simulator.advance(edit self) -> Step? {
   claim @places.limit == old @places.limit
 
+  // Rule 12: closing out ends a change and frees its place, and an ended change stays so.
+  claim if result is some(step) and step.action == :close_out {
+    @has_ended(step.change) and not @places.holders.has(step.change)
+  }
+
+  claim every change: Text {
+    if (old self).has_ended(change) { @has_ended(change) }
+  }
+
   // Once a run is over, only a killed node is down.
   claim if result is none {
     every node, _ in @machines { @is_up(node) or @is_dead(node) }
   }
 
   while @agenda.pop() is some(task) {
+    invariant every change: Text {
+      if (old self).has_ended(change) { @has_ended(change) }
+    }
+
     if @perform(task) is some(step) { return step }
   }
 
@@ -202,8 +221,17 @@ pub fn Simulator.advance(edit self) -> Step? {
   none
 }
 
+spec fn Simulator.has_ended(self, change: Text) -> Bool {
+  @transactions.get(change) is some(transaction) and transaction.has_ended()
+}
+
 // Returns none if there turns out to be nothing to do.
 fn Simulator.perform(edit self, take task: Task) -> Step? {
+  claim if result is some(step) and step.action == :close_out { @has_ended(step.change) }
+  claim every name: Text {
+    if (old self).has_ended(name) { @has_ended(name) }
+  }
+
   Task { node, change, action, .. } = try @admit(task)
   var arrivals = List<Ticks>()
   effects = match action {
@@ -268,6 +296,10 @@ fn Simulator.oldest_closable(self) -> Text? {
 
 // Returns the crashes that happen. A killed node can't crash again.
 fn Simulator.crash_as_planned(edit self) -> List<Crash> {
+  claim every change: Text {
+    if (old self).has_ended(change) { @has_ended(change) }
+  }
+
   due = @crashes.swap_remove(@step_count) else return []
   var happened = List<Crash>()
   for crash in due {
@@ -281,6 +313,10 @@ fn Simulator.crash_as_planned(edit self) -> List<Crash> {
 
 // A node that's already down restarts at the later of its two times.
 fn Simulator.crash(edit self, crash: Crash) {
+  claim every change: Text {
+    if (old self).has_ended(change) { @has_ended(change) }
+  }
+
   Crash { node, is_permanent, downtime, .. } = crash
   up_from = @machines[node].up_from else panic("a killed node can't crash")
   restart = max(up_from, @agenda.now + downtime)
@@ -322,6 +358,9 @@ pub fn Simulator.is_dead(self, node: Node) -> Bool { @machines[node].up_from is 
 fn Simulator.begin(edit self, name: Text) -> Effects {
   require not @transactions.has(name)
   proved require not (@places.is_full() and @scenario.changes[name].needs_place())
+  claim every other: Text {
+    if (old self).has_ended(other) { @has_ended(other) }
+  }
 
   change = @scenario.changes[name]
   (transaction, effects) = Transaction.begin(change.members, change.refusers)
@@ -350,6 +389,20 @@ fn Simulator.schedule_next_change(edit self) {
 
 // Every event comes through here, so a place comes back at once, even if no step frees it.
 fn Simulator.apply(edit self, change: Text, event: Event) -> Effects {
+  // Rule 13: a change is closed out only if that was asked for, and another is waiting for a place.
+  proved require if event == :close_out {
+    @makes_room
+      and @places.is_full()
+      and @blocked is some(next)
+      and @scenario.changes.get(next) is some(waiting)
+      and waiting.needs_place()
+  }
+
+  claim if event == :close_out and (old @closable).has(change) { @has_ended(change) }
+  claim every name: Text {
+    if (old self).has_ended(name) { @has_ended(name) }
+  }
+
   edit transaction = @transactions[change]
   effects = transaction.step(event)
   is_freed = transaction.coordinator.is_cleared() and @places.free(change, @agenda.now)

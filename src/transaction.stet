@@ -128,6 +128,14 @@ pub fn Transaction.step(edit self, event: Event) -> Effects {
   // Rule 9: a change needs its place until it's cleared, and never again.
   claim @needs_place() == ((old self).needs_place() and not @coordinator.is_cleared())
 
+  // Rule 12: closing out ends a change, and then the coordinator only ever says "no record" of it.
+  claim if event == :close_out and (old @coordinator).can_close_out() { @has_ended() }
+  claim if (old self).has_ended() { @has_ended() }
+  claim if (old self).has_ended() and event.node() == :coordinator {
+    result.writes.is_empty()
+      and every message in result.messages { message is :request(_, :no_record) }
+  }
+
   // An event leaves the other nodes alone.
   claim event.node() == :coordinator or identical(@coordinator, old @coordinator)
   claim every name, was in old @participants {

@@ -46,3 +46,18 @@ done
 # With c dead, no place ever comes back.
 timeout 30 "$PROGRAM" run larger --kill c@0 --log-limit 1000 --log-report > out
 [ "$(tail -n 1 out)" = "Changes not begun: 49000" ]
+
+# Making room for every change is no slower, even behind many places that can't be closed out. With
+# c dead, the first 25,000 changes hold theirs for good, and the rest take turns in the last one.
+{ bureau 25000; seq 25000 | sed 's/.*/change payment-& a/'; } > stuck
+timeout 30 "$PROGRAM" run stuck --gap 0 --kill c@0 --log-limit 25001 --make-room > out
+[ "$(grep -Ec '^  payment-[0-9]+ +committed +commit, end ' out)" = 24999 ]
+[ "$(grep -c 'abort not acknowledged by c' out)" = 25000 ]
+
+for options in "--crash c@0+1000000" "--gap 0 --crash-rate 100" "--gap 1 --lose 5 --crash-rate 5"; do
+  timeout 30 "$PROGRAM" run larger --log-limit 2 --make-room --log-report $options > out ||
+    { echo "failed or too slow: --make-room $options"; exit 1; }
+  [ "$(grep -Ec 'a committed, c committed|a aborted, c aborted' out)" = 50000 ]
+  [ "$(grep -Ec '^  employee-[0-9]+ +[0-9]+ +[0-9]+ +[0-9]+ +[ac]$' out)" = 50000 ]
+  grep -q '^Most places held at once: 2$' out
+done

@@ -77,11 +77,32 @@ fewer, a change waits for a place, and every later change waits behind it.
     # every way to crash one node while changes wait for a place
     tmp/commits sweep examples/payroll.txt --gap 0 --log-limit 1
 
+## Making room in a full log
+
+With `--make-room`, a change that finds no place has the coordinator close out another. That forces
+the other's end record and discards its records, so its place is free from the next tick on.
+
+    # the coordinator forces 6 writes, and the longest wait is 13 ticks
+    tmp/commits run examples/payroll.txt --gap 5 --log-limit 1 --log-report
+
+    # three more forced writes bring that wait down to 2
+    tmp/commits run examples/payroll.txt --gap 5 --log-limit 1 --log-report --make-room
+
+    # every way to crash one node while it makes room
+    tmp/commits sweep examples/payroll.txt --gap 0 --log-limit 1 --make-room
+
+It closes out the change that has held its place longest, of those that await no vote and no
+acknowledgment. Without the records of any other, a system could presume the wrong outcome. So making
+room saves the wait for a flush, but not the wait for a system that's down.
+
+    # pay-bo keeps its place until bank is back, so enroll-cy still waits 84 ticks
+    tmp/commits run examples/payroll.txt --crash bank@28+100 --log-limit 1 --log-report --make-room
+
 ## What's proved
 
-These hold for a change across any number of systems, with any crashes and timeouts, and with
-messages lost, repeated or reordered in any way. They assume that a disk keeps what was forced, and
-that nobody forges a message.
+These hold for a change across any number of systems, with any crashes, timeouts and attempts to
+close it out, and with messages lost, repeated or reordered in any way. They assume that a disk keeps
+what was forced, and that nobody forges a message.
 
 - No system commits a change that another aborts, and an outcome never changes.
 - A change commits only if every system voted yes.
@@ -93,7 +114,8 @@ that nobody forges a message.
   forgets the change as soon as it has them all. Only a crash makes it collect them again.
 - A system that only reads is sent nothing but the request to vote, and writes nothing.
 - A node has just the records that it listed as forced, until one that ends the change is forced or
-  flushed. A crash leaves it nothing else. No write is listed twice, unless a crash lost it.
+  flushed. A crash leaves it nothing else. No write is listed twice, unless a crash lost it or it's
+  a buffered end record that closing out forces.
 - A writer's yes, the coordinator's commit, and a prepared system's acknowledgment are each sent
   only once their record is on disk.
 - The list of kept records has every record that those writes leave on disk, and no other. Each
@@ -113,6 +135,10 @@ src/simulator.stet and src/places.stet.
 - Every change with a record on the coordinator's disk holds a place.
 - A change that has begun holds a place just while the coordinator remembers it or has a record of
   it on disk, and never if all of its systems only read.
+- Closing a change out puts its end record on disk and frees its place. From then on it holds no
+  place, and the coordinator has nothing of it, writes nothing for it, and can only answer "no record".
+- A change is closed out only if making room is on, the log is full, and a change that needs a place
+  is held back.
 - When a run is over, every node is up or else down for good.
 
 That the simulator only delivers messages that a node produced is checked on every delivery, and
@@ -133,7 +159,11 @@ that a change begins only once is checked on every beginning.
 - A full log only delays a change's beginning, in the scenario's order, until the tick after a place
   is freed. If no node is killed, every change begins and ends, and every place comes back. A limit
   that's as high as the most places held without one changes nothing.
+- Which change is closed out and at which tick, that it's for the next change and only once that's
+  due, that there's just one for each, and that no flush follows. Where no change would wait for a
+  place, `--make-room` changes nothing.
 - A run's work grows in proportion to its steps and crashes, however long its changes wait.
 - The ticks, names and totals that `--log-report` shows.
-- The report's adding up and wording, the trace, the sweep's runs and counts, the rates of random
-  faults, the scenario reader and the command line.
+- The report's adding up and wording, including that a closed change's end record counts once.
+- The trace, the sweep's runs and counts, the rates of random faults, the scenario reader and the
+  command line.

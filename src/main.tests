@@ -1112,3 +1112,19 @@ test "--crash-rate covers the steps of a run that makes room" with scenarios {
     expect traced("{options} --make-room --crash-rate 100", "***").size == steps
   })
 }
+
+test "making room saves the wait for a flush, but not for a system that's down" with scenarios {
+  // These are README.md's examples: the coordinator's forced and lazy writes, and the longest wait.
+  (options, writes, wait) = each(
+    ("--gap 5", "6 4", 13),
+    ("--gap 5 --make-room", "9 1", 2),
+    ("--crash bank@28+100", "6 4", 88),
+    ("--crash bank@28+100 --make-room", "8 2", 84),
+  )
+  with_tool(() => {
+    rows = run_command("run payroll --log-limit 1 --log-report {options}").stdout
+      .lines()
+      .map(line => line.words().list().join(" "))
+    expect rows.has("coordinator {writes}") and rows.has("Longest wait to begin: {wait}")
+  })
+}

@@ -1,0 +1,60 @@
+# Reviews
+
+## 2027-01-09, at f5cf249
+
+Two bugs, both with `--crash-rate`. No run gave a wrong outcome or lost a record that was needed.
+
+### Bugs
+
+**1. With `--crash-rate`, a log limit that no change runs into changes the run.**
+
+    tmp/commits run examples/payroll.txt --gap 3 --lose 10 --crash-rate 10 --seed 2 --log-report
+    tmp/commits run examples/payroll.txt --gap 3 --lose 10 --crash-rate 10 --seed 2 --log-report --log-limit 3
+
+- Right: the same output twice. The first says "Most places held at once: 3", and README.md says that
+  "a limit that's as high as the most places held without one changes nothing". That's how a user
+  would check the size that they chose for the log.
+- Seen: 110 steps become 122, and enroll-cy and retire-di free their places at tick 91 and not 71.
+  `--trace` shows a crash of pensions that only the second run has. No change waits for a place.
+- It came up in 33 of about 9,600 random pairs of runs, always with `--crash-rate`.
+
+**2. With `--crash-rate`, a run that stops after 20 steps can take minutes.**
+
+    { echo system ledger presumes-abort; echo system pensions presumes-commit
+      seq 0 2999 | sed 's/.*/change e& ledger pensions/'; } > tmp/bureau.txt
+    tmp/commits run tmp/bureau.txt --crash pensions@0+1000000 --stop 20 --crash-rate 1
+
+- Right: a report at once. NOTES.md's rule 11 says that a run's work is in proportion to its steps
+  and crashes, and this one has 20 steps. Without `--crash-rate` it takes under 0.1 s and 13 MB.
+- Seen: "Outcomes after 20 steps" came after 155 s and 1.4 GB. With 1,000 changes it took 45 s, and
+  with 100 it took 3 s. It takes a long outage to show this.
+
+### For the owner to decide
+
+Each was tried, on examples/payroll.txt. NOTES.md gives all but the last as rules.
+
+- **`--make-room` hardly helps in an outage.** It passes over a change that still awaits someone,
+  though the ticket says to close out the longest holder. With `--crash bank@28+100 --log-limit 1`, the
+  wait only falls from 88 ticks to 84. I agree with NOTES.md that the ticket's rule would break SPEC.md.
+- **A change that everyone acknowledged can block the log for good.** With
+  `--crash coordinator@20 --kill ledger@20 --log-limit 1`, the crash loses hire-ada's end record, and
+  ledger can't acknowledge again. The other four changes never begin.
+- **"Longest wait to begin" leaves out changes that never begin.** That same run, with `--log-report`,
+  shows a longest wait of 0. Only the next line, "Changes not begun: 4", tells of the trouble.
+- **The report hides a reader that caused an abort.** With `--kill tax-codes@0`, three more changes
+  abort, and each says "tax-codes only read". With `--duplicate 50 --delay 10 --seed 22`, enroll-cy
+  aborts because tax-codes answers a repeated prepare with no, after it voted yes.
+- **A file whose lines end in a bare carriage return is read as one line.** If it starts with a
+  comment, as payroll.txt does, the run has no changes, and exits with 0 and no warning.
+
+### What I tried
+
+- 12,000 random scenarios, with crashes, kills, network faults and `--stop`. Each ran with no limit,
+  with a small one, and with `--make-room` too. A separate checker replayed each trace, and compared
+  the outcomes, write counts, kept records, places and closings with the report and the rules.
+- Whether a limit that's high enough changes a run (bug 1), and whether `--make-room` then does (no).
+- Every command in README.md, whose numbers are right, and the edges of the options' ranges.
+- Scenarios that are empty, doubled, cut short, piped, linked, in CRLF or not UTF-8, a report given as
+  a scenario, and names with `@`, `+`, `#`, keywords, and wide or right-to-left letters.
+- One change across 20,000 systems, and 50,000 changes with a trace or with 25,000 places. Each took
+  under a second.

@@ -100,49 +100,55 @@ room saves the wait for a flush, but not the wait for a system that's down.
 
 ## What's proved
 
+The proofs cover the nodes' rules and the places in the log. Reading the scenario and the options,
+and printing the report, are only tested.
+
 These hold for a change across any number of systems, with any crashes, timeouts and attempts to
-close it out, and with messages lost, repeated or reordered in any way. They assume that a disk keeps
-what was forced, and that nobody forges a message.
+close it out, and with messages lost, repeated or reordered in any way. They assume that a crash
+comes between steps, that a disk keeps what was forced, and that nobody forges a message.
 
 - No system commits a change that another aborts, and an outcome never changes.
 - A change commits only if every system voted yes.
-- A system that's in doubt asks when it times out or recovers. Once the vote is over, a running
-  coordinator answers every inquiry that reaches it, even about a change that it has forgotten. Any
-  answer that reaches a system in doubt, however late, makes it apply the true outcome.
-- Until the coordinator has received the acknowledgment of a system whose presumption would be
-  wrong, it has a record on disk that names that system. It waits for no other acknowledgment, and
-  forgets the change as soon as it has them all. Only a crash makes it collect them again.
+- A system that voted yes and doesn't know the outcome asks when it times out or recovers. Once the
+  vote is over, a running coordinator answers every inquiry that reaches it, even about a change that
+  it has forgotten. However late the answer arrives, the system applies the true outcome.
+- If a system would presume the wrong outcome, the coordinator keeps a record on disk that names it,
+  until that system's acknowledgment arrives. It waits for no other acknowledgment, and forgets the
+  change as soon as it has them all. Only a crash makes it collect them again.
 - A system that only reads is sent nothing but the request to vote, and writes nothing.
-- A node has just the records that it listed as forced, until one that ends the change is forced or
-  flushed. A crash leaves it nothing else. No write is listed twice, unless a crash lost it or it's
-  a buffered end record that closing out forces.
-- A writer's yes, the coordinator's commit, and a prepared system's acknowledgment are each sent
-  only once their record is on disk.
-- The list of kept records has every record that those writes leave on disk, and no other. Each
-  comes with a reason that fits the node's state. If a reason says that a system hasn't
-  acknowledged, the coordinator has never received its acknowledgment, unless the reason says "since
-  the coordinator's crash".
+- A forced record stays on a node's disk until the record that ends the change for that node is on
+  disk too. A crash leaves a node only what's on its disk.
+- No node writes a record twice, unless a crash lost it. Closing out only forces the end record that
+  was already buffered.
+- A system that writes votes yes only once its prepared record is on disk. If it voted yes, it
+  acknowledges only once the outcome is on disk. The coordinator tells nobody to commit until its
+  commit record is on disk.
+- The list of kept records has every record that's left on disk, and no other. Each comes with a
+  reason that fits the node's state.
+- If a reason says that a system hasn't acknowledged, its acknowledgment has never reached the
+  coordinator, unless the reason says "since the coordinator's crash".
 
 The nodes' rules are in src/coordinator.stet and src/participant.stet, and src/transaction.stet
 joins them. The claims are there, and in src/safety.stet, src/disks.stet and src/retention.stet.
 
 Those proofs stop at one change, and at what a node does about one event. They don't say that a
-message ever arrives or that a timer fires. Of the simulator, which chooses the events, just these
-are proved, for any number of changes and through any crashes. Their claims are in
+message ever arrives or that a timer fires. The simulator chooses those events, and just the rules
+below are proved of it, for any number of changes and through any crashes. Their claims are in
 src/simulator.stet and src/places.stet.
 
 - No more changes hold places in the coordinator's log than the limit allows.
 - Every change with a record on the coordinator's disk holds a place.
 - A change that has begun holds a place just while the coordinator remembers it or has a record of
   it on disk, and never if all of its systems only read.
-- Closing a change out puts its end record on disk and frees its place. From then on it holds no
-  place, and the coordinator has nothing of it, writes nothing for it, and can only answer "no record".
-- A change is closed out only if making room is on, the log is full, and a change that needs a place
-  is held back.
+- Closing a change out puts its end record on disk and frees its place for good. From then on the
+  coordinator has nothing of it, writes nothing for it, and can only answer "no record".
+- A change is closed out only with `--make-room`, in a full log, for another that's waiting for a
+  place. It's proved that the log is full and that the other needs a place. That the option was
+  given, and that the other is really waiting, are only tested.
 - When a run is over, every node is up or else down for good.
 
-That the simulator only delivers messages that a node produced is checked on every delivery, and
-that a change begins only once is checked on every beginning.
+Two more rules aren't proved, but are checked throughout every run: the simulator only delivers
+messages that a node produced, and a change begins only once.
 
 ## What's only tested
 
@@ -152,7 +158,7 @@ that a change begins only once is checked on every beginning.
 - With no faults and no refusal, a change commits.
 - The coordinator announces its decision without being asked, a system acknowledges just when it has
   to, and no node forces more than it needs.
-- The simulator passes on each write and message that a node lists, at the ticks that NOTES.md
+- The simulator passes on each write and message that a node makes, at the ticks that NOTES.md
   gives. A node that's down does nothing, and one that restarts reads its log first. Random runs are
   checked against a timetable and a model of the disks.
 - An outage lasts as long as it was told to, and the later of two restarts wins.
@@ -164,6 +170,7 @@ that a change begins only once is checked on every beginning.
   place, `--make-room` changes nothing.
 - A run's work grows in proportion to its steps and crashes, however long its changes wait.
 - The ticks, names and totals that `--log-report` shows.
-- The report's adding up and wording, including that a closed change's end record counts once.
+- The report's adding up and wording, including that a closed change's end record counts once, and
+  which systems it says have yet to vote.
 - The trace, the sweep's runs and counts, the rates of random faults, the scenario reader and the
   command line.

@@ -1,12 +1,7 @@
 # Notes
 
 ## Open questions
-- **What should `--make-room` do when the longest holder isn't finished?** The ticket closes out the
-  change that has held its place longest. But if that one still awaits a vote or an acknowledgment,
-  discarding its records breaks rules 3 and 4: a system could ask, hear "no record", and presume the
-  wrong outcome. So it's passed over, and the longest holder that awaits nobody is closed out. If
-  there's none, the change waits until there is one, or until a place is freed. So the option saves
-  the wait for a flush, but never the wait for a system that's down. Is that what the bureau wants?
+None.
 
 ## Rules that must always hold
 1. A change is never committed in one system and aborted in another, and its outcome never changes.
@@ -26,7 +21,8 @@
     long.
 12. A change that was closed out never comes back after a crash.
 13. A change is closed out only for one that's waiting for a place. Where no change would wait for
-    one, `--make-room` changes nothing.
+    one, `--make-room` changes nothing. A change that awaits a vote or an acknowledgment is never
+    closed out, and the longest holder that awaits nobody goes instead.
 
 ## Other rules
 - A no vote isn't an acknowledgment. A system that presumes commit is told of the abort and waited

@@ -1128,3 +1128,91 @@ test "making room saves the wait for a flush, but not for a system that's down" 
     expect rows.has("coordinator {writes}") and rows.has("Longest wait to begin: {wait}")
   })
 }
+
+// Runs a command on a scenario called bureau, which has just this text.
+fn expect_result(text: Str, arguments: Str, expected: CommandResult) {
+  scenarios.run(main, autostart: false, files: [("bureau", text.bytes)], () => {
+    expect run_command(arguments) == expected
+  })
+}
+
+test "the payroll runs the same with bare carriage returns as line ends" with scenarios {
+  text = payroll.replace("\n", "\r")
+  files = [("payroll", payroll.bytes), ("bureau", text.bytes)]
+  scenarios.run(main, autostart: false, files: files, () => {
+    expect run_command("run bureau").stdout.starts_with("Outcomes after 80 steps\n")
+    expect run_command("run bureau") == run_command("run payroll")
+  })
+}
+
+test "a file may mix its line ends, and each ends a comment" with scenarios {
+  text = "system ledger presumes-abort # books\r\nsystem pensions presumes-commit\r\r"
+    + "change hire-ada ledger pensions # turned down\r"
+    + "refuse hire-ada pensions\nchange pay-bo ledger"
+  stdout = """
+    Outcomes after 27 steps
+      CHANGE    OUTCOME    COORDINATOR FORCED  SYSTEMS
+      hire-ada  aborted    initiation          ledger aborted, pensions aborted
+      pay-bo    committed  commit              ledger committed
+
+    Disk writes
+      NODE         FORCED  LAZY
+      coordinator  2       2
+      ledger       3       1
+      pensions     0       0
+
+    Records kept
+      none
+
+    Coordinator's log
+      CHANGE    DUE  BEGAN  FREED  LAST AWAITED
+      hire-ada  0    0      9      pensions
+      pay-bo    20   20     29     ledger
+
+    Most places held at once: 1
+    Longest wait to begin: 0
+    Changes not begun: 0
+
+    """
+  expect_result(text, "run bureau --log-report", CommandResult { stdout })
+}
+
+test "an error's line number counts every kind of line end" with scenarios {
+  text = "# systems\r\nsystem ledger presumes-abort\r\r\n\n\rchange pay-bo ledger bank\r"
+  stderr = "commits: bureau:6: no system above is called bank\n"
+  expect_result(text, "run bureau", CommandResult { exit_code: 2, stderr })
+}
+
+test "a no-break space is refused, and doesn't join two names" with scenarios {
+  (lines, number, code) = each(
+    ("system bank presumes-abort\nchange pay-bo\u{a0}ledger bank", 3, "U+00A0"),
+    ("system tax\u{202f}codes read-only\nchange pay-bo ledger", 2, "U+202F"),
+  )
+  stderr = "commits: bureau:{number}: only a comment can hold {code}, a space that isn't ASCII\n"
+  expect_result(
+    "system ledger presumes-abort\n{lines}\n",
+    "{each("run", "sweep")} bureau",
+    CommandResult { exit_code: 2, stderr },
+  )
+}
+
+test "a comment may hold any space, and a name any letter" with scenarios {
+  text = "system ledger presumes-abort # pasted\u{a0}from\u{2003}a memo\n"
+    + "system bank\tpresumes-abort\nchange pay-zoë\tledger bank\n"
+  stdout = """
+    Outcomes after 18 steps
+      CHANGE   OUTCOME    COORDINATOR FORCED  SYSTEMS
+      pay-zoë  committed  commit              ledger committed, bank committed
+
+    Disk writes
+      NODE         FORCED  LAZY
+      coordinator  1       1
+      ledger       2       0
+      bank         2       0
+
+    Records kept
+      none
+
+    """
+  expect_result(text, "run bureau", CommandResult { stdout })
+}

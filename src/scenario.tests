@@ -50,3 +50,59 @@ test "a line needs the right number of words" {
   line = each("change pay", "system b", "system b read-only now", "refuse hire", "commit hire")
   expect parse("{start}{line}") fails InvalidLine { number: 4, .. }
 }
+
+table LineEnd | text: Str {
+  lf          | "\n"
+  cr          | "\r"
+  cr_lf       | "\r\n"
+}
+
+type Line = blank | comment | system | commented_system | mistake
+
+test "how a file ends its lines changes neither its meaning nor an error's line" (
+  drawn: List<(Line, LineEnd)>,
+) {
+  var text = "", systems = Map<Name, Role>(), mistakes = List<Int>()
+  for index, (line, end) in drawn {
+    text.add(match line {
+      // With nothing between them, a CR and an LF would be one line end.
+      :blank => if text.ends_with("\r") and end == :lf { " " } else { "" }
+      :comment => "# system hidden read-only"
+      :system => "system s{index} read-only"
+      :commented_system => "system s{index} read-only # new"
+      :mistake => "system"
+    })
+
+    text.add(end.text)
+    if line is :system | :commented_system { systems["s{index}"] = :read_only }
+    if line == :mistake { mistakes.push(index + 1) }
+  }
+
+  if mistakes.first() is some(first) {
+    expect parse(text) fails InvalidLine { number, .. } and number == first
+  } else {
+    expect parse(text) == Scenario { systems }
+  }
+}
+
+// Every character that Unicode calls white space, apart from the two that end a line.
+const spaces = "\t\u{b}\u{c} \u{85}\u{a0}\u{1680}\u{2000}\u{2001}\u{2002}\u{2003}\u{2004}\u{2005}"
+  + "\u{2006}\u{2007}\u{2008}\u{2009}\u{200a}\u{2028}\u{2029}\u{202f}\u{205f}\u{3000}"
+
+fn accepted(text: Str) -> Scenario? {
+  parse(text) catch _ { none }
+}
+
+test "wherever a space is put, it parts words, or is refused, or is in a comment" {
+  (line, space) = ("change pay a r # or r", each(spaces.char_list()))
+  for at in 0..=line.size {
+    text = "{start}{line[..at]}{space}{line[at..]}"
+    if at > line.find_or_end('#') {
+      expect parse(text) == parse("{start}{line}")
+    } else if space is not ' ' | '\t' | '\u{c}' {
+      expect parse(text) fails InvalidLine { number: 4, .. }
+    } else {
+      expect accepted(text) == accepted("{start}{line[..at]} {line[at..]}")
+    }
+  }
+}

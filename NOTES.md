@@ -1,7 +1,9 @@
 # Notes
 
 ## Open questions
-None.
+- **Should a name be refused for a character that's invisible, but isn't white space?** Just what
+  Unicode calls white space is refused. So a zero-width space (U+200B) is still part of a name, and
+  the words on either side of it both look and read as one.
 
 ## Rules that must always hold
 1. A change is never committed in one system and aborted in another, and its outcome never changes.
@@ -23,6 +25,8 @@ None.
 13. A change is closed out only for one that's waiting for a place. Where no change would wait for
     one, `--make-room` changes nothing. A change that awaits a vote or an acknowledgment is never
     closed out, and the longest holder that awaits nobody goes instead.
+14. How a file ends its lines never changes its meaning, and no odd space joins two words into one
+    name.
 
 ## Other rules
 - A no vote isn't an acknowledgment. A system that presumes commit is told of the abort and waited

@@ -42,6 +42,9 @@ A scenario lists systems, the changes that span them, and any votes against a ch
     change hire-ada ledger pensions tax-codes
     refuse hire-ada pensions   # pensions votes no
 
+A line, and any comment on it, ends with a line feed, a carriage return, or the two as CR LF. A file
+may mix them. Outside a comment, white space that isn't ASCII, such as a no-break space, is refused.
+
 ## Sizing the coordinator's log
 
 A change holds one place in the coordinator's log, unless all of its systems only read. It takes the

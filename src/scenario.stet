@@ -20,7 +20,8 @@ type Problem { message: Text }
 
 pub fn parse(text: Str) -> Scenario {
   var scenario = Scenario {}
-  for index, line in text.trim_prefix("\u{feff}").lines() {
+  with_line_feeds = text.replace("\r\n", "\n").replace("\r", "\n")
+  for index, line in with_line_feeds.trim_prefix("\u{feff}").lines() {
     scenario.add_line(line.cut('#').0.words().list()) catch problem {
       fail InvalidLine { number: index + 1, message: problem.message }
     }
@@ -30,16 +31,24 @@ pub fn parse(text: Str) -> Scenario {
 }
 
 fn Scenario.add_line(edit self, words: [Str]) {
-  if words.any(word => word.char_list().any(char => char.is_unsafe_to_print())) {
-    reject("a word can't hold a control character")
-  }
-
+  for word in words { check_characters(word) }
   match words {
     [] => {}
     ["system", name, keyword] => @add_system(name, keyword)
     ["change", name, _, ..] => @add_change(name, words[2..])
     ["refuse", change, system] => @add_refusal(change, system)
     else => reject("expected `system NAME FORM`, `change NAME SYSTEM...` or `refuse CHANGE SYSTEM`")
+  }
+}
+
+// Only ASCII spaces part words, so any other would make one name of what looks like two.
+fn check_characters(word: Str) {
+  for char in word.chars {
+    if char.is_space() and char.utf8_size() > 1 {
+      reject("only a comment can hold U+{Int(char).hex(4).upper_ascii()}, a space that isn't ASCII")
+    }
+
+    if char.is_unsafe_to_print() { reject("a word can't hold a control character") }
   }
 }
 

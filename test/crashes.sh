@@ -1,0 +1,24 @@
+#!/bin/sh
+# Runs the built program with crashes, on inputs where a run's time could outgrow its steps.
+set -eu
+
+# Runs a scenario, and gives up after this many seconds.
+run_within() {
+  seconds=$1
+  shift
+  timeout "$seconds" "$PROGRAM" run "$@" > out || { echo "failed or too slow: $1 $2 $3"; exit 1; }
+}
+
+# Prints a scenario with this many systems, and this many changes that each span them all.
+wide() {
+  seq "$1" | sed 's/.*/system s& presumes-commit/'
+  seq "$2" | sed "s/.*/change e& $(seq -s ' ' -f s%g "$1")/"
+}
+
+expect_no_records() {
+  [ "$(tail -n 2 out | tr -d '\n')" = "Records kept  none" ] || { tail out; exit 1; }
+}
+
+wide 200 2000 > wide
+run_within 30 wide --gap 0 --crash-rate 10
+expect_no_records

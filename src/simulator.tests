@@ -696,3 +696,29 @@ test "a log that's full for good ends the run at no cost" {
   chosen = Conditions { log_limit: 1, makes_room: each(false, true), crashes: [killed] }
   expect_work_in_proportion(chosen, crash_rate: 0)
 }
+
+type Width = Int where 1 <= it <= 60
+type Period = Int where 1 <= it <= 40
+
+test "a run's work is in proportion to its steps and crashes, however wide its changes" (
+  width: Width,
+  period: Period,
+  outage: Outage,
+  gap: u8,
+) {
+  set_time_limit(120s)
+  role = each(protocol.Role.presumes_abort, protocol.Role.presumes_commit)
+  systems = Map.of(List.filled_by(width, at => at), at => ("s{at}", role))
+  changes =
+    Map.of(List.filled_by(20, at => at), at => ("x{at}", scenario.Change { members: systems }))
+  node = each(Node.coordinator, Node.system("s0"))
+  crashes =
+    List.filled_by(200, at => Crash { node, after_step: period * (at + 1), downtime: outage })
+  var simulator = Simulator(Scenario { systems, changes }, Conditions { gap, crashes })
+  var listed = 0
+  simulator.run(step => { listed += step.effects.messages.size })
+
+  // A crash may waste a change's first timers, prepares and decisions, but no more than once.
+  allowance = simulator.step_count + crashes.size + changes.size * width
+  expect simulator.agenda.added <= 3 * allowance and listed <= 2 * allowance
+}

@@ -22,3 +22,9 @@ expect_no_records() {
 wide 200 2000 > wide
 run_within 30 wide --gap 0 --crash-rate 10
 expect_no_records
+
+# A step costs no more in a wider change. Here the coordinator recovers 200 records, each naming
+# 5,000 systems, and crashes again before it can tell anyone. It does that 10,000 times.
+wide 5000 200 > wider
+run_within 30 wider --gap 0 $(seq 200 200 2000000 | sed 's/^/--crash coordinator@/')
+expect_no_records

@@ -10,25 +10,33 @@ pub type Stage =
   | crashed              // It has yet to read its log, and answers nothing.
   | forgotten
 
+// The log and the memory share these, so that reading a record back doesn't copy its names.
+pub type Names = Frozen<Set<Name>>
+
 // The records on disk. Each names the systems that have to acknowledge, which is all that recovery
 // needs. An initiation record with no commit record stands for an abort.
-pub data Log { initiation: Set<Name>? = none, commit: Set<Name>? = none }
+pub data Log { initiation: Names? = none, commit: Names? = none }
 
 pub fn Log.is_empty(self) -> Bool { @initiation is none and @commit is none }
+
+// What the records stand for once the vote is over, and who has to acknowledge it.
+fn Log.decision(self) -> (Outcome, Names)? {
+  if @commit is some(named) { (:commit, named) } else { (:abort, try @initiation) }
+}
 
 pub type Coordinator {
   pub readonly log: Log = Log {},
   // A crash loses the rest.
   pub readonly stage: Stage,
   pub readonly members: Map<Name, Role> = Map(),
-  pub readonly awaited: Set<Name> = Set(),
+  pub readonly awaited: Names = Frozen.of(Set()),
   // Whether it took the second phase up from its log, and so may await a system a second time.
   pub readonly has_resumed: Bool = false,
 }
 
 pub fn Coordinator.begin(members: Map<Name, Role>) -> (Coordinator, Effects) {
   everyone = members.keys()
-  var coordinator = Coordinator { stage: :voting, members, awaited: Set.of(everyone) }
+  var coordinator = Coordinator { stage: :voting, members, awaited: Frozen.of(Set.of(everyone)) }
   var effects = Effects { messages: tell(everyone, :prepare) }
 
   // A crash during the vote aborts. With no record, a system that presumes commit would commit.
@@ -47,18 +55,22 @@ pub fn Coordinator.is_cleared(self) -> Bool { @stage is :forgotten | :crashed an
 pub fn Coordinator.receive(edit self, from: Name, reply: Reply) -> Effects {
   match (@stage, reply) {
     (:voting, :yes) if @awaited.has(from) => {
-      @awaited.swap_remove(from)
+      @stop_awaiting(from)
       if @awaited.is_empty() { @decide(:commit) } else { Effects {} }
     }
     (:voting, :no) if @awaited.has(from) => @decide(:abort)
     (:completing(_), :acknowledgment) => {
-      @awaited.swap_remove(from)
+      @stop_awaiting(from)
       Effects { writes: @forget_if_done() }
     }
     (:completing(outcome), :inquiry) => Effects { messages: [:request(from, :decision(outcome))] }
     (:forgotten, :inquiry) => Effects { messages: [:request(from, :no_record)] }
     else => Effects {}
   }
+}
+
+fn Coordinator.stop_awaiting(edit self, name: Name) {
+  _ = @awaited.edit_value(names => names.swap_remove(name))
 }
 
 pub fn Coordinator.time_out(edit self) -> Effects {
@@ -88,18 +100,26 @@ pub fn Coordinator.close_out(edit self) -> Effects {
 
 pub fn Coordinator.crash(edit self) { self = Coordinator { log: @log, stage: :crashed } }
 
-// Acknowledgments aren't logged, so recovery collects them all again.
+// Acknowledgments aren't logged, so recovery collects them all again. `remind` asks for each.
 pub fn Coordinator.recover(edit self) -> Effects {
   if @stage != :crashed { return Effects {} }
-  if @log.commit is some(named) { return @resume(:commit, named) }
-  if @log.initiation is some(named) { return @resume(:abort, named) }
+  if @log.decision() is some((outcome, named)) { return @resume(outcome, named) }
   @stage = :forgotten
   Effects {}
 }
 
-fn Coordinator.resume(edit self, outcome: Outcome, named: Set<Name>) -> Effects {
+fn Coordinator.resume(edit self, outcome: Outcome, named: Names) -> Effects {
   (@stage, @awaited, @has_resumed) = (:completing(outcome), named, true)
-  Effects { writes: @forget_if_done(), messages: tell(named.keys(), :decision(outcome)) }
+  Effects { writes: @forget_if_done() }
+}
+
+// Repeats the decision to the system at this position in the record, if there is one. They're told
+// one at a time, so that a crash during recovery wastes no work on those that it cuts off.
+pub fn Coordinator.remind(self, position: Size) -> Effects {
+  if @stage is :voting | :crashed { return Effects {} }
+  (outcome, named) = @log.decision() else return Effects {}
+  if position >= named.size { return Effects {} }
+  Effects { messages: [:request(named.key_at(position), :decision(outcome))] }
 }
 
 // An abort needs no record of its own: the initiation record covers everyone that it could mislead.
@@ -123,12 +143,12 @@ fn Coordinator.forget_if_done(edit self) -> List<Write> {
   if @log.is_empty() { [] } else { [:lazy(:end)] }
 }
 
-fn acknowledgers(members: Map<Name, Role>, outcome: Outcome) -> Set<Name> {
+fn acknowledgers(members: Map<Name, Role>, outcome: Outcome) -> Names {
   claim every name: Name {
     result.has(name) == (members.get(name) is some(role) and must_acknowledge(role, outcome))
   }
 
-  Set.of(members.filter((_, role) => must_acknowledge(role, outcome)).keys())
+  Frozen.of(Set.of(members.filter((_, role) => must_acknowledge(role, outcome)).keys()))
 }
 
 fn writers(members: Map<Name, Role>) -> List<Name> {

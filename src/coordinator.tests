@@ -66,7 +66,9 @@ test "recovery aborts an initiation record that has no commit record" {
   var coordinator = begun("a c r").0
   coordinator.crash()
   expect coordinator.receive("c", :inquiry) == Effects {}
-  expect coordinator.recover() == Effects { messages: [:request("c", :decision(:abort))] }
+  expect coordinator.remind(0) == Effects {} and coordinator.recover() == Effects {}
+  expect coordinator.remind(0) == Effects { messages: [:request("c", :decision(:abort))] }
+  expect coordinator.remind(1) == Effects {}
 }
 
 test "a crash that loses the end record repeats the second phase" {
@@ -74,7 +76,9 @@ test "a crash that loses the end record repeats the second phase" {
   _ = coordinator.receive("a", :acknowledgment)
   coordinator.crash()
   coordinator.flush()
-  expect coordinator.recover() == Effects { messages: [:request("a", :decision(:commit))] }
+  expect coordinator.recover() == Effects {}
+  expect coordinator.remind(0) == Effects { messages: [:request("a", :decision(:commit))] }
+  expect coordinator.remind(1) == Effects {}
   expect coordinator.receive("a", :acknowledgment) == ends
 }
 

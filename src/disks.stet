@@ -116,7 +116,7 @@ spec fn Disks.outcome_at(self, node: Node) -> Outcome? {
 spec fn Event.node(self) -> Node {
   match self {
     :deliver(:request(name, _)) => :system(name)
-    :deliver(:reply(_, _)) | :close_out => :coordinator
+    :deliver(:reply(_, _)) | :remind(_) | :close_out => :coordinator
     :local(node, _) => node
   }
 }

@@ -97,9 +97,7 @@ spec fn has_writer(participants: Map<Name, Participant>) -> Bool {
 // Whether the coordinator has ever received this system's acknowledgment.
 pub spec fn Transaction.is_acknowledged_by(self, name: Name) -> Bool { @acknowledged.has(name) }
 
-spec fn is_named(record: Set<Name>?, name: Name) -> Bool {
-  record is some(names) and names.has(name)
-}
+spec fn is_named(record: Names?, name: Name) -> Bool { record is some(names) and names.has(name) }
 
 // The coordinator's memory and its log both agree with the true outcome.
 spec fn coordinator_is_sound(coordinator: Coordinator, outcome: Outcome?) -> Bool {

@@ -79,9 +79,11 @@ pub type Action =
   | flush
   | close_out
   | recover
+  | remind(position: Size)  // This is only ever scheduled, and its step is a send.
 
 // One thing that one node did. Each message is sent in a step of its own, after the step whose
-// effects list it.
+// effects list it. The coordinator's recovery lists none, as its reminders are made when they're
+// sent.
 pub data Step {
   number: Int,
   time: Ticks,
@@ -257,6 +259,7 @@ fn Simulator.perform(edit self, take task: Task) -> Step? {
       @apply(change, :local(node, :flush))
     }
     :close_out => @apply(change, :close_out)
+    :remind(_) => panic("a reminder is admitted as a send")
   }
 
   for message in effects.messages { @schedule(0, node, change, :send(message)) }
@@ -284,7 +287,9 @@ fn Simulator.admit(edit self, take task: Task) -> Task? {
       none
     }
     :close_out => panic("closing out is never scheduled")
-    else => if task.crash_count == @machines[task.node].crash_count { task } else { none }
+    _ if task.crash_count != @machines[task.node].crash_count => none
+    :remind(position) => Task { ..task, action: :send(try @remind(task.change, position)) }
+    else => task
   }
 }
 
@@ -346,7 +351,15 @@ fn Simulator.recover(edit self, node: Node) -> Effects {
   @machines[node].open.push(change)
   @schedule_recovery(0, node)
   @set_timer(node, change)
+  if node == :coordinator { @schedule(0, node, change, :remind(0)) }
   @apply(change, :local(node, :recover))
+}
+
+// The agenda holds one of a record's reminders at a time, so a crash loses just that one.
+fn Simulator.remind(edit self, change: Text, position: Size) -> Message? {
+  message = try @apply(change, :remind(position)).messages.first()
+  @schedule(0, :coordinator, change, :remind(position + 1))
+  message
 }
 
 pub fn Simulator.is_up(self, node: Node) -> Bool {
@@ -447,10 +460,12 @@ fn Simulator.schedule(edit self, delay: Ticks, node: Node, change: Text, action:
 
 // What comes first within a tick. A node that restarts has to read its log before it acts.
 table rank(action: Action, delay: Ticks) -> Int {
-  :recover | 0 => 0  // The rest of a log that's being read.
-  :recover | _ => 1
-  :begin   | _ => 2
-  _        | _ => 3
+  :recover   | 0 => 0  // The rest of a log that's being read.
+  :recover   | _ => 1
+  :begin     | _ => 2
+  :remind(0) | _ => 3
+  :remind(_) | _ => 0  // The rest of a record's reminders follow its first.
+  _          | _ => 3
 }
 
 fn recipient(message: Message) -> Node {

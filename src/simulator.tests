@@ -58,6 +58,7 @@ data Timetable {
   latest: (Ticks, Int) = (0, 0),             // The last step's tick, and its turn within that tick.
   timers: Map<(Node, Text), Ticks> = Map(),  // When each was last set.
   due: List<Due> = [],
+  committed: Set<Text> = Set(),
 }
 
 // A send, an arrival or a flush that has to happen.
@@ -113,7 +114,9 @@ fn Timetable.check(edit self, step: Step, scenario: Scenario, gap: u32, room_fro
     :recover => {
       expect time == @restarts.get(node)
       @timers[(node, change)] = time
+      if node == :coordinator { @expect_reminders(step, scenario) }
     }
+    :remind(_) => panic("a reminder's step is a send")
     :miss(message) => @cross_off(Due { time, node, change, action: :receive(message) })
     :send(_) | :receive(_) | :flush => @cross_off(Due { time, node, change, action })
   }
@@ -133,7 +136,20 @@ fn Timetable.check(edit self, step: Step, scenario: Scenario, gap: u32, room_fro
     @due.push(Due { time: time + 5, node, change, action: :flush })
   }
 
+  if step.effects.outcome == :commit { @committed.add(change) }
   for crash in step.crashes { @crash(crash, time) }
+}
+
+// A coordinator that recovers a change repeats its outcome to each system that would presume
+// wrongly.
+fn Timetable.expect_reminders(edit self, step: Step, scenario: Scenario) {
+  Step { time, node, change, .. } = step
+  outcome: Outcome = if @committed.has(change) { :commit } else { :abort }
+  for name, role in scenario.changes[change].members {
+    if role.presumption is some(presumed) and presumed != outcome {
+      @due.push(Due { time, node, change, action: :send(:request(name, :decision(outcome))) })
+    }
+  }
 }
 
 // The tick at which the next change begins, or has another closed out for it.

@@ -1,6 +1,6 @@
 // One transaction across all of its nodes, on the worst network that doesn't forge: a message that
 // was sent may arrive at any later time, any number of times, or never.
-import ./coordinator { Coordinator }
+import ./coordinator { Coordinator, Names }
 import ./participant { Participant }
 import ./protocol {
   Effects, Message, Name, Outcome, Record, Reply, Request, Role, Write, must_acknowledge,
@@ -14,8 +14,8 @@ pub fn Node.name(self) -> Text {
   if self is :system(name) { name } else { "coordinator" }
 }
 
-// Everything that can happen to a transaction. Only the coordinator closes one out.
-pub type Event = deliver(Message) | local(Node, Incident) | close_out
+// Everything that can happen to a transaction. Only the coordinator reminds and closes out.
+pub type Event = deliver(Message) | local(Node, Incident) | remind(position: Size) | close_out
 pub type Incident = time_out | flush | crash | recover
 
 pub type Transaction {
@@ -108,7 +108,7 @@ fn enlist(members: Map<Name, Role>, refusers: Set<Name>) -> Map<Name, Participan
 pub fn Transaction.allows(self, event: Event) -> Bool {
   match event {
     :deliver(message) => @sent.has(message)
-    :local(:coordinator, _) | :close_out => true
+    :local(:coordinator, _) | :remind(_) | :close_out => true
     :local(:system(name), _) => @participants.has(name)
   }
 }
@@ -240,6 +240,7 @@ pub fn Transaction.step(edit self, event: Event) -> Effects {
     :deliver(:request(name, request)) => @deliver_request(name, request)
     :local(:coordinator, incident) => @at_coordinator(incident)
     :local(:system(name), incident) => @at_participant(name, incident)
+    :remind(position) => @remind(position)
     :close_out => @close_out()
   }
 }
@@ -307,6 +308,12 @@ fn Transaction.at_coordinator(edit self, incident: Incident) -> Effects {
 
   @disks = proof_only(@disks.after(:local(:coordinator, incident), effects.writes))
   @outcome = effects.outcome else @outcome
+  @sent.extend(effects.messages)
+  effects
+}
+
+fn Transaction.remind(edit self, position: Size) -> Effects {
+  effects = @coordinator.remind(position)
   @sent.extend(effects.messages)
   effects
 }

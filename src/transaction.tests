@@ -9,6 +9,7 @@ fn begun(roles: [Role], refusers: [Name] = []) -> Transaction {
 fn Transaction.events(self) -> List<Event> {
   @sent.map(message => Event.deliver(message))
     + @nodes().flat_map(node => Incident.all.map(incident => Event.local(node, incident)))
+    + List.filled_by(@participants.size, position => Event.remind(position))
     + [Event.close_out]
 }
 

@@ -1216,3 +1216,13 @@ test "a comment may hold any space, and a name any letter" with scenarios {
     """
   expect_result(text, "run bureau", CommandResult { stdout })
 }
+
+test "a limit as high as the most places held doesn't change the random crashes" with scenarios {
+  arguments = "run payroll --gap 3 --lose 10 --crash-rate 10 --seed 2 --log-report"
+  with_tool(() => {
+    endless = run_command(arguments)
+    most_held = (endless.stdout.cut_text("Most places held at once: ").1 else "").cut('\n').0
+    expect endless.exit_code == 0
+    expect run_command("{arguments} --log-limit {most_held}") == endless
+  })
+}

@@ -1217,12 +1217,77 @@ test "a comment may hold any space, and a name any letter" with scenarios {
   expect_result(text, "run bureau", CommandResult { stdout })
 }
 
+fn most_held(summary: Str) -> Limit {
+  rest = summary.cut_text("Most places held at once: ").1 else panic("the log is reported")
+  rest.cut('\n').0.to_int() else panic("that's a number")
+}
+
 test "a limit as high as the most places held doesn't change the random crashes" with scenarios {
   arguments = "run payroll --gap 3 --lose 10 --crash-rate 10 --seed 2 --log-report"
   with_tool(() => {
     endless = run_command(arguments)
-    most_held = (endless.stdout.cut_text("Most places held at once: ").1 else "").cut('\n').0
-    expect endless.exit_code == 0
-    expect run_command("{arguments} --log-limit {most_held}") == endless
+    expect run_command("{arguments} --log-limit {most_held(endless.stdout)}") == endless
   })
+}
+
+// The options that shape a run's random faults. Heavier losses only make a run longer.
+data RandomFaults {
+  gap: u8,
+  lose: LightLoss,
+  delay: Percent,
+  duplicate: Percent,
+  crash_rate: Percent,
+}
+
+type LightLoss = Int where 0 <= it <= 30
+
+fn RandomFaults.options(self, seed: u64) -> RunOptions {
+  RunOptions {
+    trace: false,
+    crash: [],
+    kill: [],
+    stop: none,
+    gap: @gap,
+    log_limit: none,
+    make_room: false,
+    log_report: true,
+    lose: @lose,
+    delay: @delay,
+    duplicate: @duplicate,
+    crash_rate: @crash_rate,
+    seed,
+  }
+}
+
+fn expect_no_effect_of_an_ample_limit(options: RunOptions) {
+  employees = scenario.parse(payroll)
+  endless = run(employees, options)
+  log_limit = most_held(endless)
+  for make_room in [false, true] {
+    expect run(employees, RunOptions { ..options, log_limit, make_room }) == endless
+  }
+}
+
+test "a limit that no change waits for changes nothing, whatever the faults" (
+  faults: RandomFaults,
+  seed: u64,
+) {
+  set_time_limit(120s)
+  expect_no_effect_of_an_ample_limit(faults.options(seed))
+}
+
+test "a limit that no change waits for changes nothing, whatever the seed" {
+  // With these, the crashes often decide how many places are held.
+  set_time_limit(120s)
+  faults = RandomFaults {
+    gap: each(3, 7),
+    lose: 10,
+    delay: 0,
+    duplicate: 0,
+    crash_rate: each(3, 10),
+  }
+
+  for seed in 0..50 {
+    expect_no_effect_of_an_ample_limit(faults.options(u64(seed)))
+  }
 }

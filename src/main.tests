@@ -1291,3 +1291,26 @@ test "a limit that no change waits for changes nothing, whatever the seed" {
     expect_no_effect_of_an_ample_limit(faults.options(u64(seed)))
   }
 }
+
+test "a run that's stopped before its first step reports at once" with scenarios {
+  changes = List.filled_by(500, at => "change e{at} ledger pensions\n").join("")
+  stdout = "Outcomes after 0 steps\n  CHANGE  OUTCOME    COORDINATOR FORCED  SYSTEMS\n"
+    + List.filled_by(500, at => "  {"e{at}".pad_end(8)}not begun\n").join("")
+    + """
+
+      Disk writes
+        NODE             FORCED  LAZY
+        coordinator      0       0
+        ledger           0       0
+        pensions (down)  0       0
+
+      Records kept
+        none
+
+      """
+  expect_result(
+    "system ledger presumes-abort\nsystem pensions presumes-commit\n{changes}",
+    "run bureau --crash pensions@0+1000000 --stop 0 --crash-rate 1",
+    CommandResult { stdout },
+  )
+}

@@ -28,3 +28,13 @@ expect_no_records
 wide 5000 200 > wider
 run_within 30 wider --gap 0 $(seq 200 200 2000000 | sed 's/^/--crash coordinator@/')
 expect_no_records
+
+# A stopped run is quick, though the whole of it would take hundreds of millions of steps.
+{
+  printf 'system ledger presumes-abort\nsystem pensions presumes-commit\n'
+  seq 1000 | sed 's/.*/change e& ledger pensions/'
+} > bureau
+for stop in 0 20; do
+  run_within 5 bureau --stop $stop --crash pensions@0+1000000 --crash-rate 1
+  [ "$(head -n 1 out)" = "Outcomes after $stop steps" ]
+done

@@ -27,6 +27,8 @@
     closed out, and the longest holder that awaits nobody goes instead.
 14. How a file ends its lines never changes its meaning, and no odd space joins two words into one
     name.
+15. A limit that no change waits for changes nothing, and `--stop` only cuts a run short, in time as
+    well as in steps.
 
 ## Other rules
 - A no vote isn't an acknowledgment. A system that presumes commit is told of the abort and waited

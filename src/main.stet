@@ -86,12 +86,18 @@ fn load(file: cli.File) -> Scenario {
 }
 
 fn run(scenario: Scenario, options: RunOptions) -> Text {
+  // Rule 15: whatever the other options, no step is simulated beyond those that were asked for.
+  claim if options.stop is some(stop) { Simulator.advance.calls.size <= stop }
+
   var simulator = Simulator(scenario, read_conditions(scenario, options)), tally = Tally()
   if options.trace {
     Console.print(trace.opening(simulator.early_crashes).join("\n"))
   }
 
   while simulator.step_count != options.stop and simulator.advance() is some(step) {
+    invariant simulator.step_count == Simulator.advance.calls.size
+    invariant if options.stop is some(stop) { simulator.step_count <= stop }
+
     tally.add(step)
     if options.trace { Console.print(trace.narrate(step).join("\n")) }
   }

@@ -1314,3 +1314,17 @@ test "a run that's stopped before its first step reports at once" with scenarios
     CommandResult { stdout },
   )
 }
+
+test "a stopped run is the start of the whole run, whatever the faults" (
+  faults: RandomFaults,
+  seed: u64,
+  stop: u8,
+) with scenarios {
+  arguments = "payroll --gap {faults.gap} --lose {faults.lose} --delay {faults.delay}"
+    + " --duplicate {faults.duplicate} --crash-rate {faults.crash_rate} --seed {seed}"
+  with_tool(() => {
+    whole = traced(arguments, "")
+    cut = whole.find_where(line => line.words().first() == "{Int(stop) + 1}") else whole.size
+    expect traced("{arguments} --stop {stop}", "") == whole[..cut]
+  })
+}

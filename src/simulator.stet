@@ -153,7 +153,7 @@ pub proof fn records_fit_in_the_log(simulator: Simulator, change: Text, record: 
 }
 
 pub fn Simulator.new(scenario: Scenario, conditions: Conditions) -> Simulator {
-  claim result.places.limit == conditions.log_limit
+  claim result.places.limit == conditions.log_limit and result.step_count == 0
 
   machines = Map.of(scenario.nodes(), node => (node, Machine {}))
   network = Network(conditions.faults, conditions.seed)
@@ -192,6 +192,7 @@ pub fn Simulator.run(edit self, observe: fn(Step)) {
 // Returns none once the run is over.
 pub fn Simulator.advance(edit self) -> Step? {
   claim @places.limit == old @places.limit
+  claim @step_count == old @step_count + if result is none { 0 } else { 1 }
 
   // Rule 12: closing out ends a change and frees its place, and an ended change stays so.
   claim if result is some(step) and step.action == :close_out {

@@ -1328,3 +1328,20 @@ test "a stopped run is the start of the whole run, whatever the faults" (
     expect traced("{arguments} --stop {stop}", "") == whole[..cut]
   })
 }
+
+// This many changes, each across a system that presumes abort and one that presumes commit.
+fn busy_bureau(change_count: Size) -> Scenario {
+  changes = List.filled_by(change_count, at => "change e{at} ledger pensions\n").join("")
+  scenario.parse("system ledger presumes-abort\nsystem pensions presumes-commit\n{changes}")
+}
+
+test "a higher crash rate commits fewer changes" {
+  set_time_limit(120s)
+  employees = busy_bureau(1000)
+  commits = [0, 3, 5, 100].map(crash_rate => {
+    faults = RandomFaults { gap: 20, lose: 0, delay: 0, duplicate: 0, crash_rate }
+    run(employees, faults.options(seed: 1)).count("ledger committed, pensions committed")
+  })
+
+  expect 1000 == commits[0] > commits[1] > commits[2] > commits[3]
+}

@@ -29,6 +29,8 @@
     name.
 15. A limit that no change waits for changes nothing, and `--stop` only cuts a run short, in time as
     well as in steps.
+16. Random crashes reach every change that begins. At any rate the run still ends, and the same seed
+    gives the same run.
 
 ## Other rules
 - A no vote isn't an acknowledgment. A system that presumes commit is told of the abort and waited

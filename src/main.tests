@@ -1345,3 +1345,40 @@ test "a higher crash rate commits fewer changes" {
 
   expect 1000 == commits[0] > commits[1] > commits[2] > commits[3]
 }
+
+// Whether a crash came right after each change's beginning.
+fn crashes_at_beginnings(scenario: Scenario, options: RunOptions) -> List<Bool> {
+  var simulator = Simulator(scenario, read_conditions(scenario, options)), hits = List<Bool>()
+  simulator.run(step => {
+    if step.action == :begin { hits.push(not step.crashes.is_empty()) }
+  })
+
+  hits
+}
+
+test "at a rate of 100, a crash follows every change's beginning, and the run ends" (
+  faults: RandomFaults,
+  seed: u64,
+  log_limit: Limit?,
+  make_room: Bool,
+) {
+  set_time_limit(120s)
+  options = RunOptions { ..faults.options(seed), log_limit, make_room, crash_rate: 100 }
+  expect crashes_at_beginnings(busy_bureau(20), options) == List.filled(20, true)
+}
+
+test "the last changes meet the crash rate as much as the first" {
+  set_time_limit(120s)
+  (gap, log_limit): (u8, Limit?) = each((20, none), (0, none), (5, 1))
+  faults = RandomFaults { gap, lose: 0, delay: 0, duplicate: 0, crash_rate: each(10, 50) }
+  runs = List.filled_by(20, seed => {
+    crashes_at_beginnings(busy_bureau(100), RunOptions { ..faults.options(u64(seed)), log_limit })
+  })
+
+  // Each quarter has 500 beginnings in all. The margin is three standard deviations or so.
+  margin = if faults.crash_rate == 10 { 20 } else { 34 }
+  for first in 0..100 by 25 {
+    count = runs.sum(hits => hits[first..first + 25].count(is_hit => is_hit))
+    expect (count - 5 * faults.crash_rate).abs() <= margin
+  }
+}

@@ -19,8 +19,8 @@
    a record on the coordinator's disk holds one, through any crashes.
 10. A full log only delays a change's beginning. If no node is killed, every change still begins and
     ends, and every place comes back.
-11. A run's work is in proportion to its steps and crashes, however many changes wait and for however
-    long.
+11. A run's work is in proportion to its steps and crashes, however many changes wait, for however
+    long, and however many systems they span.
 12. A change that was closed out never comes back after a crash.
 13. A change is closed out only for one that's waiting for a place. Where no change would wait for
     one, `--make-room` changes nothing. A change that awaits a vote or an acknowledgment is never
@@ -82,9 +82,10 @@
   killed node could answer are left out.
 - `--stop` reports the moment right after its step. A node that has yet to restart is "(down)" there,
   even if that step is the run's last.
-- `--crash-rate` covers only as many steps as the run would take without it, and `--lose` stops at
-  99, so that every run ends. If no change would wait for a place, `--make-room` is left out of that
-  count, so that the same crashes are drawn.
+- `--lose` stops at 99, so that every run ends.
+- A random crash falls on any node, evenly, even one that isn't in the step's change. If that node has
+  been killed, nothing crashes. It comes after any `--crash` or `--kill` of the same step. Closing out
+  counts as a step of the change that's closed.
 - A sweep's crashes may follow the same step, and may hit the same node. Each order counts as a run.
 - Discarding records isn't counted as a disk write. The coordinator's end record is.
 - A system or a change is declared above any line that names it, and no system is called coordinator.

@@ -45,6 +45,20 @@ A scenario lists systems, the changes that span them, and any votes against a ch
 A line, and any comment on it, ends with a line feed, a carriage return, or the two as CR LF. A file
 may mix them. Outside a comment, white space that isn't ASCII, such as a no-break space, is refused.
 
+## Random crashes
+
+`--crash-rate` is the chance that some node crashes after a step, for 25 ticks. So that every run
+ends, **a step is spared if it comes 10 ticks or more after its change began.** With no faults, a change
+is over by then. Every change meets the same rate, however late it begins, and at 100 a crash follows
+each beginning.
+
+So timeouts, and recoveries from random crashes, bring on no crash themselves, though a newer change's
+steps can crash a node that's busy with them. To crash one after just such a step, use `--crash` or
+`sweep`.
+
+The coordinator recovers all of its records after each of its crashes. If it crashes too often to
+finish its changes, their records pile up, and the steps can grow with the square of the changes.
+
 ## Sizing the coordinator's log
 
 A change holds one place in the coordinator's log, unless all of its systems only read. It takes the
@@ -149,6 +163,8 @@ src/simulator.stet and src/places.stet.
   place. It's proved that the log is full and that the other needs a place. That the option was
   given, and that the other is really waiting, are only tested.
 - When a run is over, every node is up or else down for good.
+- With `--stop`, no step beyond that one is simulated, whatever the other options. This claim is in
+  src/main.stet.
 
 Two more rules aren't proved, but are checked throughout every run: the simulator only delivers
 messages that a node produced, and a change begins only once.
@@ -167,11 +183,14 @@ messages that a node produced, and a change begins only once.
 - An outage lasts as long as it was told to, and the later of two restarts wins.
 - A full log only delays a change's beginning, in the scenario's order, until the tick after a place
   is freed. If no node is killed, every change begins and ends, and every place comes back. A limit
-  that's as high as the most places held without one changes nothing.
+  that's as high as the most places held without one changes nothing, even with random faults.
 - Which change is closed out and at which tick, that it's for the next change and only once that's
   due, that there's just one for each, and that no flush follows. Where no change would wait for a
   place, `--make-room` changes nothing.
-- A run's work grows in proportion to its steps and crashes, however long its changes wait.
+- A run's work grows in proportion to its steps and crashes, however long its changes wait and however
+  many systems they span.
+- Random crashes reach every change at the given rate, they spare just the steps above, and the run
+  still ends. A stopped run is the start of the same run without `--stop`.
 - The ticks, names and totals that `--log-report` shows.
 - The report's adding up and wording, including that a closed change's end record counts once, and
   which systems it says have yet to vote.

@@ -27,7 +27,7 @@ data RunOptions {
   lose: LossPercent = 0,    // chance that a message is lost
   delay: Percent = 0,       // chance that a message is late
   duplicate: Percent = 0,   // chance that a message arrives twice
-  crash_rate: Percent = 0,  // chance that some node crashes after a step
+  crash_rate: Percent = 0,  // chance of a crash after a step (spared past its change's 10th tick)
   seed: u64 = 1,            // the same seed gives the same run
 }
 
@@ -111,17 +111,15 @@ fn read_conditions(scenario: Scenario, options: RunOptions) -> Conditions {
   crashes = options.crash.map(text => read_crash(scenario, text, is_permanent: false))
     + options.kill.map(text => read_crash(scenario, text, is_permanent: true))
   faults = Faults { lose: options.lose, delay: options.delay, duplicate: options.duplicate }
-  chosen = Conditions {
+  Conditions {
     gap: options.gap,
     log_limit: options.log_limit,
     makes_room: options.make_room,
     crashes,
+    crash_rate: options.crash_rate,
     faults,
     seed: options.seed,
   }
-
-  drawn = simulator.random_crashes(scenario, chosen, options.crash_rate)
-  Conditions { ..chosen, crashes: crashes + drawn }
 }
 
 fn read_crash(scenario: Scenario, text: Str, is_permanent: Bool) -> Crash {

@@ -259,14 +259,40 @@ test "each network option brings on its own fault, and no other" with scenarios 
   })
 }
 
-test "--crash-rate can crash any node, for as many steps as the run would take" with scenarios {
+// At a rate of 100, the trace has a crash after each step in a change's first 10 ticks, and no
+// other random one.
+fn expect_a_crash_after_each_early_step(arguments: Str, planned_count: Int = 0) {
+  var began = Map<Text, Int>(), early_count = 0, crash_count = 0
+  for line in traced("{arguments} --crash-rate 100", "")[1..] {
+    if line.contains("***") {
+      crash_count += 1
+      continue
+    }
+
+    [_, digits, change, ..] = line.words().list() else panic("a step has a tick and a change")
+    tick = digits.to_int() else panic("a tick is a number")
+    if line.contains(" begins") { began[change] = tick }
+    if tick < began[change] + 10 { early_count += 1 }
+  }
+
+  expect crash_count == early_count + planned_count
+}
+
+test "--crash-rate can crash any node, after any step in a change's first 10 ticks" with scenarios {
   with_tool(() => {
-    // Without crashes, payroll takes 80 steps.
+    expect_a_crash_after_each_early_step("payroll")
     crashes = traced("payroll --crash-rate 100", "***")
-    expect crashes.size == 80
     for node in ["coordinator", "ledger", "bank", "pensions", "tax-codes"] {
       expect crashes.any(line => line.ends_with("*** {node} crashes ***"))
     }
+  })
+}
+
+test "--help says that --crash-rate spares some steps" with scenarios {
+  with_tool(() => {
+    expect run_command("run --help").stdout
+      .lines()
+      .any(line => line.contains("--crash-rate") and line.contains("spared"))
   })
 }
 
@@ -279,8 +305,7 @@ test "--crash-rate adds to the crashes that were asked for" with scenarios {
 
 test "--crash-rate covers the extra steps of a bad network" with scenarios {
   with_tool(() => {
-    steps = traced("bureau --duplicate 100", ": ").size - 1  // Less the heading.
-    expect traced("bureau --duplicate 100 --crash-rate 100", "***").size == steps
+    expect_a_crash_after_each_early_step("bureau --duplicate 100")
   })
 }
 
@@ -431,8 +456,7 @@ test "a log's limit has to be a number, and at least 1" with scenarios {
 test "--crash-rate covers the steps of a run whose log fills" with scenarios {
   options = "payroll --crash bank@28+100 --log-limit 1"
   with_tool(() => {
-    // It takes 117 steps, and 116 with no limit. bank's own crash is in the trace too.
-    expect traced("{options} --crash-rate 100", "***").size == 117 + 1
+    expect_a_crash_after_each_early_step(options, planned_count: 1)
   })
 }
 
@@ -1107,9 +1131,9 @@ test "--make-room doesn't change the random crashes of a run in which nothing wa
 test "--crash-rate covers the steps of a run that makes room" with scenarios {
   options = "payroll --gap 0 --delay 30 --seed 2 --log-limit 1"
   with_tool(() => {
-    steps = traced("{options} --make-room", ": ").size - 1  // Less the heading.
-    expect traced(options, ": ").size - 1 != steps
-    expect traced("{options} --make-room --crash-rate 100", "***").size == steps
+    expect traced("{options} --crash-rate 100", "")
+      != traced("{options} --make-room --crash-rate 100", "")
+    expect_a_crash_after_each_early_step("{options} --make-room")
   })
 }
 
@@ -1276,6 +1300,11 @@ test "a limit that no change waits for changes nothing, whatever the faults" (
   expect_no_effect_of_an_ample_limit(faults.options(seed))
 }
 
+test "a limit that no change waits for changes nothing, with every kind of fault at once" {
+  faults = RandomFaults { gap: 3, lose: 13, delay: 6, duplicate: 12, crash_rate: 9 }
+  expect_no_effect_of_an_ample_limit(faults.options(seed: 27))
+}
+
 test "a limit that no change waits for changes nothing, whatever the seed" {
   // With these, the crashes often decide how many places are held.
   set_time_limit(120s)
@@ -1371,14 +1400,14 @@ test "the last changes meet the crash rate as much as the first" {
   set_time_limit(120s)
   (gap, log_limit): (u8, Limit?) = each((20, none), (0, none), (5, 1))
   faults = RandomFaults { gap, lose: 0, delay: 0, duplicate: 0, crash_rate: each(10, 50) }
-  runs = List.filled_by(20, seed => {
+  runs = List.filled_by(80, seed => {
     crashes_at_beginnings(busy_bureau(100), RunOptions { ..faults.options(u64(seed)), log_limit })
   })
 
-  // Each quarter has 500 beginnings in all. The margin is three standard deviations or so.
-  margin = if faults.crash_rate == 10 { 20 } else { 34 }
+  // Each quarter has 2,000 beginnings in all. The margin is four standard deviations.
+  margin = if faults.crash_rate == 10 { 54 } else { 90 }
   for first in 0..100 by 25 {
     count = runs.sum(hits => hits[first..first + 25].count(is_hit => is_hit))
-    expect (count - 5 * faults.crash_rate).abs() <= margin
+    expect (count - 20 * faults.crash_rate).abs() <= margin
   }
 }

@@ -19,16 +19,16 @@ fn stopped_run(
   makes_room: Bool = false,
 ) -> (Simulator, List<Step>, Text) {
   bureau = scenario.parse(payroll)
-  chosen = Conditions {
+  conditions = Conditions {
     gap: 3,
     log_limit,
     makes_room,
+    crash_rate: 3,
     faults: Faults { lose: 5, delay: 5, duplicate: 5 },
     seed,
   }
 
-  crashes = simulator.random_crashes(bureau, chosen, chance: 3)
-  var run = Simulator(bureau, Conditions { ..chosen, crashes })
+  var run = Simulator(bureau, conditions)
   var steps = List<Step>(), tally = Tally()
   while steps.size < stop and run.advance() is some(step) {
     tally.add(step)

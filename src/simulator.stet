@@ -1,8 +1,8 @@
 // Runs a scenario one step at a time. It only chooses which event comes next: what a node does
 // about an event is up to `Transaction.step`.
-import random
 import ./agenda { Agenda, Ticks }
-import ./network { Faults, Network }
+import ./hazard { Hazard }
+import ./network { Faults, Network, Percent }
 import ./places { Limit, Places }
 import ./protocol { Effects, Message, Record }
 import ./scenario { Scenario }
@@ -28,46 +28,9 @@ pub data Conditions {
   log_limit: Limit? = none,
   makes_room: Bool = false,  // Whether a change that finds no place has another closed out.
   crashes: List<Crash> = [],
+  crash_rate: Percent = 0,  // The chance of a further crash, after each step that isn't spared.
   faults: Faults = Faults {},
   seed: u64 = 1,
-}
-
-// Draws crashes for the steps that the run would take without them. If they were drawn as it went,
-// each recovery could bring on more, and the run might never end.
-pub fn random_crashes(
-  scenario: Scenario,
-  conditions: Conditions,
-  chance: network.Percent,
-) -> List<Crash> {
-  if chance == 0 { return [] }
-
-  // Rule 13: a change may wait in the rehearsal and not in the run. Making room mustn't then change
-  // how many steps the crashes cover.
-  if conditions.makes_room {
-    plain = Conditions { ..conditions, makes_room: false }
-    drawn = random_crashes(scenario, plain, chance)
-    if not has_wait(scenario, Conditions { ..plain, crashes: plain.crashes + drawn }) {
-      return drawn
-    }
-  }
-
-  nodes = scenario.nodes()
-  var rehearsal = Simulator(scenario, conditions), crashes = List<Crash>()
-  var rng = random.new(~conditions.seed)  // The network draws from the seed itself.
-  rehearsal.run(step => {
-    if rng.below(100) < chance {
-      crashes.push(Crash { node: nodes[rng.below(nodes.size)], after_step: step.number })
-    }
-  })
-
-  crashes
-}
-
-// Whether any change has to wait for a place.
-fn has_wait(scenario: Scenario, conditions: Conditions) -> Bool {
-  var simulator = Simulator(scenario, conditions)
-  while not simulator.has_blocked and simulator.advance() is not none {}
-  simulator.has_blocked
 }
 
 pub type Action =
@@ -121,9 +84,9 @@ pub type Simulator {
   agenda: Agenda<Task>,
   upcoming: Deque<(Ticks, Text)> = Deque(),  // The changes that aren't on the agenda yet, and when.
   blocked: Text? = none,  // The change that's off the agenda until a place is freed, or can be.
-  has_blocked: Bool = false,
   closable: Set<Text> = Set(),  // The changes that may be closed out to make room.
   network: Network,
+  hazard: Hazard,
   machines: Map<Node, Machine>,
   crashes: Map<Int, List<Crash>> = Map(),  // By the step that they follow.
 }
@@ -165,6 +128,7 @@ pub fn Simulator.new(scenario: Scenario, conditions: Conditions) -> Simulator {
     makes_room: conditions.makes_room,
     agenda: Agenda.new(),
     network,
+    hazard: Hazard(conditions.crash_rate, scenario.nodes(), conditions.seed),
     machines,
   }
 
@@ -173,10 +137,7 @@ pub fn Simulator.new(scenario: Scenario, conditions: Conditions) -> Simulator {
   }
 
   simulator.schedule_next_change()
-  for crash in conditions.crashes {
-    simulator.crashes.get_or_insert(crash.after_step, []).push(crash)
-  }
-
+  for crash in conditions.crashes { simulator.plan(crash) }
   simulator.early_crashes = simulator.crash_as_planned()
   simulator
 }
@@ -218,6 +179,8 @@ pub fn Simulator.advance(edit self) -> Step? {
 
   // A node with no record to recover has nothing on the agenda, but it restarts all the same.
   for _, machine in @machines {
+    invariant every node, _ in @machines { _rest.has(node) or @is_up(node) or @is_dead(node) }
+
     if machine.up_from is some(restart) { @agenda.idle_until(restart) }
   }
 
@@ -266,6 +229,10 @@ fn Simulator.perform(edit self, take task: Task) -> Step? {
   for message in effects.messages { @schedule(0, node, change, :send(message)) }
   if effects.writes.any(write => write is :lazy(_)) { @schedule(flush_delay, node, change, :flush) }
   @step_count += 1
+  if @hazard.draw(change, @agenda.now) is some(victim) {
+    @plan(Crash { node: victim, after_step: @step_count })
+  }
+
   crashes = @crash_as_planned()
   Step { number: @step_count, time: @agenda.now, node, change, action, effects, arrivals, crashes }
 }
@@ -279,7 +246,7 @@ fn Simulator.admit(edit self, take task: Task) -> Task? {
     :receive(message) => if is_up { task } else { Task { ..task, action: :miss(message) } }
     :begin if is_up => {
       if not (@places.is_full() and @scenario.changes[task.change].needs_place()) { return task }
-      (@blocked, @has_blocked) = (task.change, true)
+      @blocked = task.change
       Task { ..task, change: try @oldest_closable(), action: :close_out }
     }
     :begin => {
@@ -298,6 +265,10 @@ fn Simulator.admit(edit self, take task: Task) -> Task? {
 // most one search, so none is looked at more than a few times.
 fn Simulator.oldest_closable(self) -> Text? {
   @closable.keys().min_by(change => @transactions.position(change) else panic("it has begun"))
+}
+
+fn Simulator.plan(edit self, crash: Crash) {
+  @crashes.get_or_insert(crash.after_step, []).push(crash)
 }
 
 // Returns the crashes that happen. A killed node can't crash again.

@@ -599,33 +599,53 @@ test "a later crash doesn't bring a killed node back" {
   expect steps[10..].all(step => step.node != node or step.action is :miss(_))
 }
 
-test "random crashes come at about the given rate, and fall evenly on the nodes" {
-  bureau = scenario.parse(payroll)
-  crashes = List
-    .filled_by(100, seed => u64(seed))
-    .flat_map(seed => random_crashes(bureau, Conditions { seed }, chance: 25))
-  expect crashes.all(crash => 1 <= crash.after_step <= 80 and not crash.is_permanent)
-  expect crashes.all(crash => crash.downtime == 25)
+// The steps that come in their change's first 10 ticks, and the rest.
+fn exposed_and_spared(steps: [Step]) -> (List<Step>, List<Step>) {
+  began = Map.of(steps.filter(step => step.action == :begin), step => (step.change, step.time))
+  (
+    steps.filter(step => step.time < began[step.change] + 10),
+    steps.filter(step => step.time >= began[step.change] + 10),
+  )
+}
 
-  // A quarter of 100 runs' 80 steps is 2,000, or 400 for each node.
+// The first 8,000 steps that aren't spared, in runs of the payroll with one seed after another.
+fn exposed_steps(crash_rate: Percent) -> List<Step> {
+  var bureau = scenario.parse(payroll), steps = List<Step>(), seed: u64 = 0
+  while steps.size < 8000 {
+    steps += exposed_and_spared(finished(bureau, Conditions { crash_rate, seed }).1).0
+    seed += 1
+  }
+
+  steps[..8000]
+}
+
+test "random crashes come at about the given rate, and fall evenly on the nodes" {
+  steps = exposed_steps(crash_rate: 25)
+  expect steps.all(step => step.crashes.all(crash => crash.after_step == step.number))
+  crashes = steps.flat_map(step => step.crashes)
+  expect crashes.all(crash => crash.downtime == 25 and not crash.is_permanent)
+
+  // A quarter of 8,000 steps is 2,000, or 400 for each node.
   expect 1900 < crashes.size < 2100
-  for node in bureau.nodes() {
+  for node in scenario.parse(payroll).nodes() {
     expect 340 < crashes.count(crash => crash.node == node) < 460
   }
 }
 
 test "a rate of 1 crashes a node after one step in a hundred" {
-  bureau = scenario.parse(payroll)
-  counts =
-    List.filled_by(100, seed => random_crashes(bureau, Conditions { seed: u64(seed) }, 1).size)
-  expect 55 < counts.sum() < 105
+  expect 55 < exposed_steps(crash_rate: 1).sum(step => step.crashes.size) < 105
 }
 
-test "random crashes cover the steps that the run takes with its other faults" (seed: u64) {
-  conditions = Conditions { faults: Faults { lose: 20, duplicate: 20 }, seed }
-  steps = finished(one_change(), conditions).1
-  expect random_crashes(one_change(), conditions, chance: 100).map(crash => Int(crash.after_step))
-    == steps.map(step => step.number)
+test "random crashes follow just the steps of each change's first 10 ticks, whatever else happens" (
+  gap: u8,
+  log_limit: SmallLimit?,
+  makes_room: Bool,
+  seed: u64,
+) {
+  faults = Faults { lose: 20, delay: 20, duplicate: 20 }
+  conditions = Conditions { gap, log_limit, makes_room, crash_rate: 100, faults, seed }
+  (exposed, spared) = exposed_and_spared(finished(scenario.parse(payroll), conditions).1)
+  expect exposed.all(step => step.crashes.size == 1) and spared.all(step => step.crashes == [])
 }
 
 test "a repeated answer isn't a second presumption" {
@@ -646,9 +666,9 @@ type Chance = Int where 0 <= it <= 60
 
 test "the rules hold as overlapping changes meet a bad network and crashes" (
   lose: Chance,
-  delay: network.Percent,
-  duplicate: network.Percent,
-  crash_rate: network.Percent,
+  delay: Percent,
+  duplicate: Percent,
+  crash_rate: Percent,
   gap: u8,
   seed: u64,
   limit: SmallLimit,
@@ -658,29 +678,30 @@ test "the rules hold as overlapping changes meet a bad network and crashes" (
   faults = Faults { lose, delay, duplicate }
   logs: List<(Limit?, Bool)> = [(none, false), (limit, false), (limit, true)]
   for (log_limit, makes_room) in logs {
+    // The audit has to know the crashes beforehand, so it's given them as a plan.
     conditions = Conditions { gap, log_limit, makes_room, faults, seed }
-    audit(bureau, Conditions {
-      ..conditions,
-      crashes: random_crashes(bureau, conditions, crash_rate),
-    })
+    steps = finished(bureau, Conditions { ..conditions, crash_rate }).1
+    planned = Conditions { ..conditions, crashes: steps.flat_map(step => step.crashes) }
+    expect finished(bureau, planned).1 == steps
+    audit(bureau, planned)
   }
 }
 
 // Runs 200 changes, with these crashes and random ones.
-fn expect_work_in_proportion(chosen: Conditions, crash_rate: network.Percent) {
+fn expect_work_in_proportion(chosen: Conditions, crash_rate: Percent) {
   var bureau = one_change()
   for number in 1..200 { bureau.changes["x{number}"] = copy bureau.changes["x"] }
-  crashes = chosen.crashes + random_crashes(bureau, chosen, crash_rate)
-  var simulator = Simulator(bureau, Conditions { ..chosen, crashes })
-  simulator.run(_ => {})
+  var simulator = Simulator(bureau, Conditions { ..chosen, crash_rate })
+  var crash_count = simulator.early_crashes.size
+  simulator.run(step => { crash_count += step.crashes.size })
 
   // No step or crash has reason to schedule more than a beginning does: four timers, three
   // prepares and the next change.
-  expect simulator.agenda.added <= 8 * (simulator.step_count + crashes.size)
+  expect simulator.agenda.added <= 8 * (simulator.step_count + crash_count)
 }
 
 test "a run's work is in proportion to its steps and crashes" (
-  crash_rate: network.Percent,
+  crash_rate: Percent,
   is_killed: Bool,
   gap: u8,
   seed: u64,

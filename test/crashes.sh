@@ -20,8 +20,10 @@ expect_no_records() {
 }
 
 wide 200 2000 > wide
-run_within 30 wide --gap 0 --crash-rate 10
-expect_no_records
+for options in "--gap 0 --crash-rate 10" "--gap 0 --crash-rate 100" "--crash-rate 10"; do
+  run_within 30 wide $options
+  expect_no_records
+done
 
 # A step costs no more in a wider change. Here the coordinator recovers 200 records, each naming
 # 5,000 systems, and crashes again before it can tell anyone. It does that 10,000 times.

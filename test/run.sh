@@ -22,12 +22,12 @@ grep -Eq '^  coordinator +40000 +20000$' out
 expect_to_settle large --gap 1 --lose 5 --delay 5 --duplicate 5 --crash-rate 1
 [ "$(grep -Ec 'a committed, c committed|a aborted, c aborted' out)" = 20000 ]
 
-# Crashes mustn't slow a large run down. Each of these takes a few seconds at most, though changes
-# pile up behind the coordinator.
-bureau 50000 > larger
-for options in "--crash-rate 100" "--gap 0 --crash-rate 10"; do
-  timeout 30 "$PROGRAM" run larger $options > out || { echo "failed or too slow: $options"; exit 1; }
-  [ "$(grep -Ec 'a committed, c committed|a aborted, c aborted' out)" = 50000 ]
+# Crashes mustn't slow a large run's steps down. Records pile up at the coordinator, and it recovers
+# them all after each crash, so these take millions of steps. slow/crashes.sh has 50,000 changes.
+bureau 10000 > piled
+for options in "--crash-rate 100" "--gap 0 --crash-rate 10" "--gap 0 --crash-rate 50"; do
+  timeout 30 "$PROGRAM" run piled $options > out || { echo "failed or too slow: $options"; exit 1; }
+  [ "$(grep -Ec 'a committed, c committed|a aborted, c aborted' out)" = 10000 ]
 done
 
 bureau 5 > small
@@ -35,6 +35,7 @@ expect_to_settle small --gap 0 --lose 99 --delay 100 --duplicate 100 --crash-rat
 
 # Nor may a full log, however long its changes wait. In the first run, they all wait a million ticks
 # for c.
+bureau 50000 > larger
 for options in "--crash c@0+1000000" "--gap 0 --crash-rate 100" "--gap 1 --lose 5 --crash-rate 5"; do
   timeout 30 "$PROGRAM" run larger --log-limit 2 --log-report $options > out ||
     { echo "failed or too slow: $options"; exit 1; }

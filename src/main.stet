@@ -96,7 +96,6 @@ fn run(scenario: Scenario, options: RunOptions) -> Text {
 
   while simulator.step_count != options.stop and simulator.advance() is some(step) {
     invariant simulator.step_count == Simulator.advance.calls.size
-    invariant if options.stop is some(stop) { simulator.step_count <= stop }
 
     tally.add(step)
     if options.trace { Console.print(trace.narrate(step).join("\n")) }

@@ -4,6 +4,9 @@
 - **Should a name be refused for a character that's invisible, but isn't white space?** Just what
   Unicode calls white space is refused. So a zero-width space (U+200B) is still part of a name, and
   the words on either side of it both look and read as one.
+- **Should U+0085, U+2028 or U+2029 be refused in a comment too?** Some programs end lines with them.
+  Here they're white space, which a comment may hold, so the comment runs on past them. A file that
+  has only those as line ends, and starts with a comment, runs no changes.
 
 ## Rules that must always hold
 1. A change is never committed in one system and aborted in another, and its outcome never changes.

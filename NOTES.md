@@ -1,13 +1,5 @@
 # Notes
 
-## Open questions
-- **Should a name be refused for a character that's invisible, but isn't white space?** Just what
-  Unicode calls white space is refused. So a zero-width space (U+200B) is still part of a name, and
-  the words on either side of it both look and read as one.
-- **Should U+0085, U+2028 or U+2029 be refused in a comment too?** Some programs end lines with them.
-  Here they're white space, which a comment may hold, so the comment runs on past them. A file that
-  has only those as line ends, and starts with a comment, runs no changes.
-
 ## Rules that must always hold
 1. A change is never committed in one system and aborted in another, and its outcome never changes.
 2. A change commits only if every system in it agreed.
@@ -23,15 +15,17 @@
 10. A full log only delays a change's beginning. If no node is killed, every change still begins and
     ends, and every place comes back.
 11. A run's work is in proportion to its steps and crashes, however many changes wait, for however
-    long, and however many systems they span.
+    long, and however many systems they span. So `--stop` cuts a run short in time as well as in steps.
 12. A change that was closed out never comes back after a crash.
-13. A change is closed out only for one that's waiting for a place. Where no change would wait for
-    one, `--make-room` changes nothing. A change that awaits a vote or an acknowledgment is never
-    closed out, and the longest holder that awaits nobody goes instead.
-14. How a file ends its lines never changes its meaning, and no odd space joins two words into one
-    name.
-15. A limit that no change waits for changes nothing, and `--stop` only cuts a run short, in time as
-    well as in steps.
+13. A change is closed out only with `--make-room`, for one that's waiting for a place, and just one
+    for each. It's the first to have begun of those whose end record is buffered, so never one that
+    awaits a vote or an acknowledgment. If there's none, the waiting change tries again in the tick
+    after there is one, and closes nothing out if a place has been freed by then.
+14. Whether a file ends its lines with LF, CR or CR LF never changes its meaning, and no white space
+    joins two words into one name.
+15. An option changes nothing until it applies. A limit that no change waits for leaves a run as it
+    was, and so does `--make-room` where no change would wait for a place. A stopped run is the start
+    of the same run without `--stop`.
 16. Random crashes reach every change that begins. At any rate the run still ends, and the same seed
     gives the same run.
 
@@ -60,23 +54,18 @@
 - `--crash NODE@STEP+TICKS` restarts the node TICKS ticks after that crash. TICKS is plain digits,
   from 1 to 1,000,000, and `--kill` takes none. Every other crash lasts 25 ticks. A node that crashes
   while it's down restarts at the later of its two times.
-- A node that restarts recovers all of its records, oldest first, before the tick's other steps.
+- A node that restarts recovers all of its records, oldest first, before the tick's other steps. The
+  coordinator then repeats each record's decision to every system that it names, a record at a time.
 - Changes begin in the scenario's order, ahead of their tick's messages, timeouts and flushes. One
   waits while the coordinator is down. If one of its systems is down, it aborts.
-- A change takes one place in the coordinator's log when it begins, unless all of its systems only
-  read. It gives it back as soon as the coordinator has forgotten it and has none of its records on
-  disk. So a buffered end record holds the place, an abort that needs no record frees it at once, and
+- A buffered end record holds its change's place, an abort that needs no record frees it at once, and
   a coordinator's crash or kill frees just the places with nothing on disk.
-- With `--log-limit N`, at least 1, a change that needs a place and finds none waits. Every later
-  change waits behind it, even one that only reads. Waiting takes no steps. If no place ever frees,
-  the run ends with those changes "not begun".
+- `--log-limit` is at least 1. Even a change that only reads waits behind one that finds no place.
+  Waiting takes no steps. If no place ever frees, the run ends with those changes "not begun".
 - A place that's freed during a tick can be taken from the next tick on, once the coordinator is up.
-- With `--make-room`, one change is closed out for each that finds no place: the first to have begun,
-  of those whose end record is buffered. That's one step of a running coordinator, at the point in the
-  tick where the waiting change would have begun. It forces the end record and frees the place, and no
-  flush follows. The record then counts once, as forced, though one that a crash lost stays lazy.
-- If no end record is buffered then, the waiting change tries again in the tick after one is. It
-  closes nothing out if a place has been freed by that time.
+- Closing out is one step of a running coordinator, at the point in the tick where the waiting change
+  would have begun, and no flush follows. The end record then counts once, as forced, though one that
+  a crash lost stays lazy.
 - In `--log-report`, DUE is the tick that `--gap` plans. LAST AWAITED is the system whose
   acknowledgment ended the coordinator's last wait, and is shown only once the place is freed. The
   longest wait is among changes that began, and includes waiting for a coordinator that's down. With
@@ -92,3 +81,5 @@
 - A sweep's crashes may follow the same step, and may hit the same node. Each order counts as a run.
 - Discarding records isn't counted as a disk write. The coordinator's end record is.
 - A system or a change is declared above any line that names it, and no system is called coordinator.
+- A zero-width space (U+200B) isn't white space, so it's part of a name.
+- A comment may hold U+0085, U+2028 or U+2029, and runs on past it.

@@ -86,7 +86,7 @@ fn load(file: cli.File) -> Scenario {
 }
 
 fn run(scenario: Scenario, options: RunOptions) -> Text {
-  // Rule 15: whatever the other options, no step is simulated beyond those that were asked for.
+  // Rule 11: whatever the other options, no step is simulated beyond those that were asked for.
   claim if options.stop is some(stop) { Simulator.advance.calls.size <= stop }
 
   var simulator = Simulator(scenario, read_conditions(scenario, options)), tally = Tally()

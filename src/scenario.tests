@@ -106,3 +106,7 @@ test "wherever a space is put, it parts words, or is refused, or is in a comment
     }
   }
 }
+
+test "a zero-width space is part of a name" {
+  expect parse("{start}change pay\u{200b}a r").changes.keys() == ["hire", "pay\u{200b}a"]
+}

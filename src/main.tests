@@ -1411,3 +1411,356 @@ test "the last changes meet the crash rate as much as the first" {
     expect (count - 20 * faults.crash_rate).abs() <= margin
   }
 }
+
+test "a system that crashes as it commits asks once the coordinator has forgotten" with scenarios {
+  text = """
+    system ledger presumes-abort
+    system pensions presumes-commit
+    change hire-ada ledger pensions
+    """
+  arguments = "run bureau --trace --crash pensions@13"
+  stdout = """
+    STEP  TICK  CHANGE: EVENT
+       1     0  hire-ada: coordinator begins, forces [initiation]
+       2     0  hire-ada: coordinator sends prepare to ledger
+       3     0  hire-ada: coordinator sends prepare to pensions
+       4     1  hire-ada: ledger receives prepare, forces [prepared]
+       5     1  hire-ada: pensions receives prepare, forces [prepared]
+       6     1  hire-ada: ledger sends yes
+       7     1  hire-ada: pensions sends yes
+       8     2  hire-ada: coordinator receives yes from ledger
+       9     2  hire-ada: coordinator receives yes from pensions, decides commit, forces [commit]
+      10     2  hire-ada: coordinator sends commit to ledger
+      11     2  hire-ada: coordinator sends commit to pensions
+      12     3  hire-ada: ledger receives commit, applies commit, forces [commit]
+      13     3  hire-ada: pensions receives commit, applies commit, buffers [commit]
+                *** pensions crashes ***
+      14     3  hire-ada: ledger sends acknowledgment
+      15     4  hire-ada: coordinator receives acknowledgment from ledger, buffers [end]
+      16     9  hire-ada: coordinator flushes its log and discards the records
+      17    28  hire-ada: pensions recovers from its log
+      18    28  hire-ada: pensions sends inquiry
+      19    29  hire-ada: coordinator receives inquiry from pensions
+      20    29  hire-ada: coordinator sends no-record to pensions
+      21    30  hire-ada: pensions receives no-record, presumes commit, buffers [commit]
+      22    35  hire-ada: pensions flushes its log and discards the records
+
+    Outcomes after 22 steps
+      CHANGE    OUTCOME    COORDINATOR FORCED  SYSTEMS
+      hire-ada  committed  initiation, commit  ledger committed, pensions committed
+
+    Disk writes
+      NODE         FORCED  LAZY
+      coordinator  2       1
+      ledger       2       0
+      pensions     1       2
+
+    Records kept
+      none
+
+    """
+  expect_result(text, arguments, CommandResult { stdout })
+}
+
+test "a coordinator that crashes with no record leaves a system to presume abort" with scenarios {
+  text = """
+    system ledger presumes-abort
+    system pensions presumes-commit
+    change pay-bo ledger
+    """
+  arguments = "run bureau --trace --crash coordinator@4"
+  stdout = """
+    STEP  TICK  CHANGE: EVENT
+       1     0  pay-bo: coordinator begins
+       2     0  pay-bo: coordinator sends prepare to ledger
+       3     1  pay-bo: ledger receives prepare, forces [prepared]
+       4     1  pay-bo: ledger sends yes
+                *** coordinator crashes ***
+       5     2  pay-bo: coordinator is down and misses yes from ledger
+       6    15  pay-bo: ledger times out
+       7    15  pay-bo: ledger sends inquiry
+       8    16  pay-bo: coordinator is down and misses inquiry from ledger
+       9    30  pay-bo: ledger times out
+      10    30  pay-bo: ledger sends inquiry
+      11    31  pay-bo: coordinator receives inquiry from ledger
+      12    31  pay-bo: coordinator sends no-record to ledger
+      13    32  pay-bo: ledger receives no-record, presumes abort, buffers [abort]
+      14    37  pay-bo: ledger flushes its log and discards the records
+
+    Outcomes after 14 steps
+      CHANGE  OUTCOME  COORDINATOR FORCED  SYSTEMS
+      pay-bo  aborted  nothing             ledger aborted
+
+    Disk writes
+      NODE         FORCED  LAZY
+      coordinator  0       0
+      ledger       1       1
+      pensions     0       0
+
+    Records kept
+      none
+
+    """
+  expect_result(text, arguments, CommandResult { stdout })
+}
+
+test "a recovered coordinator sends all of one record's reminders before the next one's"
+    with scenarios {
+  text = """
+    system ledger presumes-abort
+    system bank presumes-abort
+    system pensions presumes-commit
+    system benefits presumes-commit
+    change pay-bo ledger bank
+    change enroll-cy pensions benefits
+    """
+  arguments = "run bureau --trace --gap 1 --crash coordinator@16+5 --log-report"
+  stdout = """
+    STEP  TICK  CHANGE: EVENT
+       1     0  pay-bo: coordinator begins
+       2     0  pay-bo: coordinator sends prepare to ledger
+       3     0  pay-bo: coordinator sends prepare to bank
+       4     1  enroll-cy: coordinator begins, forces [initiation]
+       5     1  pay-bo: ledger receives prepare, forces [prepared]
+       6     1  pay-bo: bank receives prepare, forces [prepared]
+       7     1  enroll-cy: coordinator sends prepare to pensions
+       8     1  enroll-cy: coordinator sends prepare to benefits
+       9     1  pay-bo: ledger sends yes
+      10     1  pay-bo: bank sends yes
+      11     2  enroll-cy: pensions receives prepare, forces [prepared]
+      12     2  enroll-cy: benefits receives prepare, forces [prepared]
+      13     2  pay-bo: coordinator receives yes from ledger
+      14     2  pay-bo: coordinator receives yes from bank, decides commit, forces [commit]
+      15     2  enroll-cy: pensions sends yes
+      16     2  enroll-cy: benefits sends yes
+                *** coordinator crashes ***
+      17     3  enroll-cy: coordinator is down and misses yes from pensions
+      18     3  enroll-cy: coordinator is down and misses yes from benefits
+      19     7  pay-bo: coordinator recovers from its log
+      20     7  enroll-cy: coordinator recovers from its log
+      21     7  pay-bo: coordinator sends commit to ledger
+      22     7  pay-bo: coordinator sends commit to bank
+      23     7  enroll-cy: coordinator sends abort to pensions
+      24     7  enroll-cy: coordinator sends abort to benefits
+      25     8  pay-bo: ledger receives commit, applies commit, forces [commit]
+      26     8  pay-bo: bank receives commit, applies commit, forces [commit]
+      27     8  enroll-cy: pensions receives abort, applies abort, forces [abort]
+      28     8  enroll-cy: benefits receives abort, applies abort, forces [abort]
+      29     8  pay-bo: ledger sends acknowledgment
+      30     8  pay-bo: bank sends acknowledgment
+      31     8  enroll-cy: pensions sends acknowledgment
+      32     8  enroll-cy: benefits sends acknowledgment
+      33     9  pay-bo: coordinator receives acknowledgment from ledger
+      34     9  pay-bo: coordinator receives acknowledgment from bank, buffers [end]
+      35     9  enroll-cy: coordinator receives acknowledgment from pensions
+      36     9  enroll-cy: coordinator receives acknowledgment from benefits, buffers [end]
+      37    14  pay-bo: coordinator flushes its log and discards the records
+      38    14  enroll-cy: coordinator flushes its log and discards the records
+
+    Outcomes after 38 steps
+      CHANGE     OUTCOME    COORDINATOR FORCED  SYSTEMS
+      pay-bo     committed  commit              ledger committed, bank committed
+      enroll-cy  aborted    initiation          pensions aborted, benefits aborted
+
+    Disk writes
+      NODE         FORCED  LAZY
+      coordinator  2       2
+      ledger       2       0
+      bank         2       0
+      pensions     2       0
+      benefits     2       0
+
+    Records kept
+      none
+
+    Coordinator's log
+      CHANGE     DUE  BEGAN  FREED  LAST AWAITED
+      pay-bo     0    0      14     bank
+      enroll-cy  1    1      14     benefits
+
+    Most places held at once: 2
+    Longest wait to begin: 0
+    Changes not begun: 0
+
+    """
+  expect_result(text, arguments, CommandResult { stdout })
+}
+
+test "a stopped run tells a record that awaits a flush from one that awaits a vote" with scenarios {
+  text = """
+    system ledger presumes-abort
+    system pensions presumes-commit
+    change hire-ada ledger pensions
+    change enroll-cy pensions
+    """
+  arguments = "run bureau --gap 4 --stop 19"
+  stdout = """
+    Outcomes after 19 steps
+      CHANGE     OUTCOME    COORDINATOR FORCED  SYSTEMS
+      hire-ada   committed  initiation, commit  ledger committed, pensions committed
+      enroll-cy  undecided  initiation          pensions in doubt
+
+    Disk writes
+      NODE         FORCED  LAZY
+      coordinator  3       1
+      ledger       2       0
+      pensions     2       1
+
+    Records kept
+      CHANGE     NODE         RECORD      REASON
+      hire-ada   coordinator  initiation  nobody is awaited, but the end record isn't flushed yet
+      hire-ada   coordinator  commit      nobody is awaited, but the end record isn't flushed yet
+      hire-ada   pensions     prepared    it knows the outcome, but that record isn't flushed yet
+      enroll-cy  coordinator  initiation  no vote yet from pensions, and a crash now has to abort
+      enroll-cy  pensions     prepared    it promised to commit if told, and doesn't know the outcome
+
+    """
+  expect_result(text, arguments, CommandResult { stdout })
+}
+
+test "a dead coordinator leaves its systems in doubt, and its places held" with scenarios {
+  text = """
+    system ledger presumes-abort
+    system pensions presumes-commit
+    change hire-ada ledger pensions
+    change enroll-cy pensions
+    """
+  arguments = "run bureau --gap 1 --kill coordinator@12 --log-report"
+  stdout = """
+    Outcomes after 14 steps
+      CHANGE     OUTCOME    COORDINATOR FORCED  SYSTEMS
+      hire-ada   committed  initiation, commit  ledger in doubt, pensions in doubt
+      enroll-cy  aborted    initiation          pensions in doubt
+
+    Disk writes
+      NODE                         FORCED  LAZY
+      coordinator (down for good)  3       0
+      ledger                       1       0
+      pensions                     2       0
+
+    Records kept
+      CHANGE     NODE         RECORD      REASON
+      hire-ada   coordinator  initiation  the coordinator crashed, and needs it to finish the change
+      hire-ada   coordinator  commit      the coordinator crashed, and needs it to finish the change
+      hire-ada   ledger       prepared    it promised to commit if told, and doesn't know the outcome
+      hire-ada   pensions     prepared    it promised to commit if told, and doesn't know the outcome
+      enroll-cy  coordinator  initiation  the coordinator crashed, and needs it to finish the change
+      enroll-cy  pensions     prepared    it promised to commit if told, and doesn't know the outcome
+
+    Coordinator's log
+      CHANGE     DUE  BEGAN  FREED  LAST AWAITED
+      hire-ada   0    0      held   -
+      enroll-cy  1    1      held   -
+
+    Most places held at once: 2
+    Longest wait to begin: 0
+    Changes not begun: 0
+
+    """
+  expect_result(text, arguments, CommandResult { stdout })
+}
+
+test "a sweep that makes room counts how each change ends" with scenarios {
+  text = """
+    system ledger presumes-abort
+    system pensions presumes-commit
+    system tax-codes read-only
+    change hire-ada ledger pensions tax-codes
+    change pay-bo ledger tax-codes
+    """
+  arguments = "sweep bureau --gap 0 --log-limit 1 --make-room"
+  stdout = """
+    Outcomes of 141 runs
+      CHANGE    COMMITTED  ABORTED  COMMITS PRESUMED  ABORTS PRESUMED
+      hire-ada  105        36       21                14
+      pay-bo    91         50       0                 10
+
+    Records left when those runs ended: 0
+
+    """
+  expect_result(text, arguments, CommandResult { stdout })
+}
+
+test "a seed always draws the same faults and crashes" with scenarios {
+  text = """
+    system ledger presumes-abort
+    system pensions presumes-commit
+    system tax-codes read-only
+    change hire-ada ledger pensions tax-codes
+    change pay-bo ledger tax-codes
+    """
+  arguments = "run bureau --trace --lose 15 --delay 15 --duplicate 15"
+    + " --crash-rate 5 --seed 82 --gap 3 --log-report"
+  stdout = """
+    STEP  TICK  CHANGE: EVENT
+       1     0  hire-ada: coordinator begins, forces [initiation]
+                *** ledger crashes ***
+       2     0  hire-ada: coordinator sends prepare to ledger
+       3     0  hire-ada: coordinator sends prepare to pensions
+                *** coordinator crashes ***
+       4     1  hire-ada: ledger is down and misses prepare
+       5     1  hire-ada: pensions receives prepare, forces [prepared]
+       6     1  hire-ada: pensions sends yes
+       7     2  hire-ada: coordinator is down and misses yes from pensions
+       8    15  hire-ada: pensions times out
+       9    15  hire-ada: tax-codes times out
+      10    15  hire-ada: pensions sends inquiry, lost
+      11    25  hire-ada: coordinator recovers from its log
+      12    25  pay-bo: coordinator begins
+      13    25  hire-ada: coordinator sends abort to pensions
+      14    25  pay-bo: coordinator sends prepare to ledger, copies take 1 and 1 ticks
+      15    25  pay-bo: coordinator sends prepare to tax-codes
+      16    26  hire-ada: pensions receives abort, applies abort, forces [abort]
+      17    26  pay-bo: ledger receives prepare, forces [prepared]
+      18    26  pay-bo: ledger receives prepare
+      19    26  pay-bo: tax-codes receives prepare
+      20    26  hire-ada: pensions sends acknowledgment, copies take 1 and 1 ticks
+      21    26  pay-bo: ledger sends yes
+      22    26  pay-bo: ledger sends yes
+                *** pensions crashes ***
+      23    26  pay-bo: tax-codes sends yes
+      24    27  hire-ada: coordinator receives acknowledgment from pensions, buffers [end]
+      25    27  hire-ada: coordinator receives acknowledgment from pensions
+      26    27  pay-bo: coordinator receives yes from ledger
+      27    27  pay-bo: coordinator receives yes from ledger
+      28    27  pay-bo: coordinator receives yes from tax-codes, decides commit, forces [commit]
+      29    27  pay-bo: coordinator sends commit to ledger, takes 30 ticks
+      30    32  hire-ada: coordinator flushes its log and discards the records
+      31    35  pay-bo: coordinator times out
+      32    35  pay-bo: coordinator sends commit to ledger
+      33    36  pay-bo: ledger receives commit, applies commit, forces [commit]
+      34    36  pay-bo: ledger sends acknowledgment, copies take 5 and 1 ticks
+      35    37  pay-bo: coordinator receives acknowledgment from ledger, buffers [end]
+      36    41  pay-bo: coordinator receives acknowledgment from ledger
+      37    42  pay-bo: coordinator flushes its log and discards the records
+      38    57  pay-bo: ledger receives commit
+      39    57  pay-bo: ledger sends acknowledgment
+      40    58  pay-bo: coordinator receives acknowledgment from ledger
+
+    Outcomes after 40 steps
+      CHANGE    OUTCOME    COORDINATOR FORCED  SYSTEMS
+      hire-ada  aborted    initiation          ledger aborted, pensions aborted, tax-codes only read
+      pay-bo    committed  commit              ledger committed, tax-codes only read
+
+    Disk writes
+      NODE         FORCED  LAZY
+      coordinator  2       2
+      ledger       2       0
+      pensions     2       0
+      tax-codes    0       0
+
+    Records kept
+      none
+
+    Coordinator's log
+      CHANGE    DUE  BEGAN  FREED  LAST AWAITED
+      hire-ada  0    0      32     pensions
+      pay-bo    3    25     42     ledger
+
+    Most places held at once: 2
+    Longest wait to begin: 22
+    Changes not begun: 0
+
+    """
+  expect_result(text, arguments, CommandResult { stdout })
+}

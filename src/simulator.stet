@@ -33,6 +33,7 @@ pub data Conditions {
   seed: u64 = 1,
 }
 
+// What a node did in a step.
 pub type Action =
   | begin
   | send(Message)
@@ -42,7 +43,6 @@ pub type Action =
   | flush
   | close_out
   | recover
-  | remind(position: Size)  // This is only ever scheduled, and its step is a send.
 
 // One thing that one node did. Each message is sent in a step of its own, after the step whose
 // effects list it. The coordinator's recovery lists none, as its reminders are made when they're
@@ -63,8 +63,38 @@ pub fn Step.is_presumption(self) -> Bool {
   @action is :receive(:request(_, :no_record)) and @effects.outcome is not none
 }
 
-// Something that a node is due to do about a change.
-data Task { node: Node, change: Text, action: Action, crash_count: Int }
+// What can be put on the agenda. It's only when a job comes due that its step is known, if it still
+// has one.
+type Job =
+  | begin
+  | send(Message)
+  | remind(position: Size)
+  | arrive(Message)
+  | time_out
+  | flush
+  | recover
+
+// A crash loses a node's timers, flushes and unsent messages, but not what comes from outside.
+fn Job.survives_a_crash(self) -> Bool { self is :begin | :arrive(_) }
+
+// The parts of a tick, in order.
+type Turn =
+  | continuation  // The rest of a log that's being read, or of a record's reminders.
+  | recovery      // A node that restarts has to read its log before it acts.
+  | beginning
+  | ordinary
+
+fn Job.turn(self) -> Turn {
+  match self {
+    :recover => :recovery
+    :begin => :beginning
+    :send(_) | :remind(_) | :arrive(_) | :time_out | :flush => :ordinary
+  }
+}
+
+// A job that a node is due to do about a change, and how often the node had crashed when it was
+// set.
+data Task { node: Node, change: Text, job: Job, crash_count: Int }
 
 data Machine {
   up_from: Ticks? = 0,  // This is none once it's down for good.
@@ -198,34 +228,51 @@ fn Simulator.perform(edit self, take task: Task) -> Step? {
     if (old self).has_ended(name) { @has_ended(name) }
   }
 
-  Task { node, change, action, .. } = try @admit(task)
-  var arrivals = List<Ticks>()
-  effects = match action {
-    :begin => @begin(change)
-    :send(message) => {
-      arrivals = @network.transmit()
-      for delay in arrivals {
-        @schedule(delay, recipient(message), change, :receive(message))
+  Task { node, change, job, crash_count } = take task
+  if not job.survives_a_crash() and crash_count != @machines[node].crash_count { return none }
+  match job {
+    :begin => @try_to_begin(change)
+    :send(message) => @send(node, change, message)
+    :remind(position) => {
+      message = try @next_reminder(change, position)
+      @send(node, change, message)
+    }
+    :arrive(message) => {
+      if not @is_up(node) {
+        return @finish_step(node, change, :miss(message), Effects {})
       }
 
-      Effects {}
+      effects = @apply(change, :deliver(message))
+      @finish_step(node, change, :receive(message), effects)
     }
-    :receive(message) => @apply(change, :deliver(message))
-    :miss(_) => Effects {}
-    :recover => @recover(node)
     :time_out => {
       if not @is_waiting(node, change) { return none }
       @set_timer(node, change)
-      @apply(change, :local(node, :time_out))
+      effects = @apply(change, :local(node, :time_out))
+      @finish_step(node, change, :time_out, effects)
     }
     :flush => {
       if not @transactions[change].has_record(node) { return none }  // It was closed out.
-      @apply(change, :local(node, :flush))
+      effects = @apply(change, :local(node, :flush))
+      @finish_step(node, change, :flush, effects)
     }
-    :close_out => @apply(change, :close_out)
-    :remind(_) => panic("a reminder is admitted as a send")
+    :recover => {
+      effects = @recover(node)
+      @finish_step(node, change, :recover, effects)
+    }
   }
+}
 
+// Counts what a node has just done as a step, schedules its sends and its flush, and brings on any
+// crashes that follow it.
+fn Simulator.finish_step(
+  edit self,
+  take node: Node,
+  take change: Text,
+  take action: Action,
+  take effects: Effects,
+  take arrivals: List<Ticks> = [],
+) -> Step {
   for message in effects.messages { @schedule(0, node, change, :send(message)) }
   if effects.writes.any(write => write is :lazy(_)) { @schedule(flush_delay, node, change, :flush) }
   @step_count += 1
@@ -237,28 +284,33 @@ fn Simulator.perform(edit self, take task: Task) -> Step? {
   Step { number: @step_count, time: @agenda.now, node, change, action, effects, arrivals, crashes }
 }
 
-// Says what becomes of a task, given its node's crashes. A crash loses the node's timers, flushes
-// and unsent messages, but not what comes from outside. A change waits for the coordinator,
-// and then for a place in its log. If another can be closed out for it, that takes its turn.
-fn Simulator.admit(edit self, take task: Task) -> Task? {
-  is_up = @is_up(task.node)
-  match task.action {
-    :receive(message) => if is_up { task } else { Task { ..task, action: :miss(message) } }
-    :begin if is_up => {
-      if not (@places.is_full() and @scenario.changes[task.change].needs_place()) { return task }
-      @blocked = task.change
-      Task { ..task, change: try @oldest_closable(), action: :close_out }
-    }
-    :begin => {
-      restart = try @machines[task.node].up_from
-      @schedule(restart - @agenda.now, task.node, task.change, :begin)
-      none
-    }
-    :close_out => panic("closing out is never scheduled")
-    _ if task.crash_count != @machines[task.node].crash_count => none
-    :remind(position) => Task { ..task, action: :send(try @remind(task.change, position)) }
-    else => task
+fn Simulator.send(edit self, take node: Node, take change: Text, take message: Message) -> Step {
+  arrivals = @network.transmit()
+  for delay in arrivals {
+    @schedule(delay, recipient(message), change, :arrive(message))
   }
+
+  @finish_step(node, change, :send(message), Effects {}, arrivals)
+}
+
+// A change waits for the coordinator, and then for a place in its log. If another can be closed out
+// for it, that takes its turn.
+fn Simulator.try_to_begin(edit self, take change: Text) -> Step? {
+  if not @is_up(:coordinator) {
+    restart = try @machines[:coordinator].up_from
+    @schedule(restart - @agenda.now, :coordinator, change, :begin)
+    return none
+  }
+
+  if @places.is_full() and @scenario.changes[change].needs_place() {
+    @blocked = change
+    closed = try @oldest_closable()
+    effects = @apply(closed, :close_out)
+    return @finish_step(:coordinator, closed, :close_out, effects)
+  }
+
+  effects = @begin(change)
+  @finish_step(:coordinator, change, :begin, effects)
 }
 
 // The one that has held its place longest. Each is flushed within a few ticks, and a tick has at
@@ -310,27 +362,25 @@ fn Simulator.crash(edit self, crash: Crash) {
     }
   }
 
-  if not is_permanent { @schedule_recovery(restart - @agenda.now, node) }
+  if not is_permanent and @machines[node].unread.first() is some(oldest) {
+    @schedule(restart - @agenda.now, node, oldest, :recover)
+  }
 }
 
 // The agenda holds one of a node's records at a time, so a further crash puts off just that one.
-fn Simulator.schedule_recovery(edit self, delay: Ticks, node: Node) {
-  if @machines[node].unread.first() is some(change) { @schedule(delay, node, change, :recover) }
-}
-
 fn Simulator.recover(edit self, node: Node) -> Effects {
   change = @machines[node].unread.pop_front() else panic("only an unread record is scheduled")
   @machines[node].open.push(change)
-  @schedule_recovery(0, node)
+  if @machines[node].unread.first() is some(next) { @continue_with(node, next, :recover) }
   @set_timer(node, change)
   if node == :coordinator { @schedule(0, node, change, :remind(0)) }
   @apply(change, :local(node, :recover))
 }
 
 // The agenda holds one of a record's reminders at a time, so a crash loses just that one.
-fn Simulator.remind(edit self, change: Text, position: Size) -> Message? {
+fn Simulator.next_reminder(edit self, change: Text, position: Size) -> Message? {
   message = try @apply(change, :remind(position)).messages.first()
-  @schedule(0, :coordinator, change, :remind(position + 1))
+  @continue_with(:coordinator, change, :remind(position + 1))
   message
 }
 
@@ -425,19 +475,17 @@ fn Simulator.set_timer(edit self, node: Node, change: Text) {
   @schedule(patience, node, change, :time_out)
 }
 
-fn Simulator.schedule(edit self, delay: Ticks, node: Node, change: Text, action: Action) {
-  task = Task { node, change, action, crash_count: @machines[node].crash_count }
-  @agenda.add(delay, rank(action, delay), task)
+fn Simulator.schedule(edit self, delay: Ticks, node: Node, change: Text, take job: Job) {
+  @agenda.add(delay, Int(job.turn()), @new_task(node, change, job))
 }
 
-// What comes first within a tick. A node that restarts has to read its log before it acts.
-table rank(action: Action, delay: Ticks) -> Int {
-  :recover   | 0 => 0  // The rest of a log that's being read.
-  :recover   | _ => 1
-  :begin     | _ => 2
-  :remind(0) | _ => 3
-  :remind(_) | _ => 0  // The rest of a record's reminders follow its first.
-  _          | _ => 3
+// Schedules the next piece of the work in hand, ahead of everything else.
+fn Simulator.continue_with(edit self, node: Node, change: Text, take job: Job) {
+  @agenda.add(0, Int(Turn.continuation), @new_task(node, change, job))
+}
+
+fn Simulator.new_task(self, node: Node, change: Text, take job: Job) -> Task {
+  Task { node, change, job, crash_count: @machines[node].crash_count }
 }
 
 fn recipient(message: Message) -> Node {

@@ -116,7 +116,6 @@ fn Timetable.check(edit self, step: Step, scenario: Scenario, gap: u32, room_fro
       @timers[(node, change)] = time
       if node == :coordinator { @expect_reminders(step, scenario) }
     }
-    :remind(_) => panic("a reminder's step is a send")
     :miss(message) => @cross_off(Due { time, node, change, action: :receive(message) })
     :send(_) | :receive(_) | :flush => @cross_off(Due { time, node, change, action })
   }

@@ -58,7 +58,6 @@ fn describe(action: Action) -> Text {
     :flush => "flushes its log and discards the records"
     :close_out => "closes it out to make room"
     :recover => "recovers from its log"
-    :remind(_) => panic("a reminder's step is a send")
   }
 }
 

@@ -10,22 +10,16 @@ import ./transaction { Node }
 // crashes, and the run might never end.
 const exposure: Ticks = 10
 
-pub type Hazard {
-  rate: Percent,
-  nodes: List<Node>,
-  rng: random.Rng,
-  began: Map<Text, Ticks> = Map(),
-}
+pub type Hazard { rate: Percent, nodes: List<Node>, rng: random.Rng }
 
 pub fn Hazard.new(rate: Percent, nodes: List<Node>, seed: u64) -> Hazard {
   Hazard { rate, nodes, rng: random.new(~seed) }  // The network draws from the seed itself.
 }
 
-// Says which node crashes after a step of this change, if any. It has to be asked about each step,
-// since it takes a change's first for its beginning.
-pub fn Hazard.draw(edit self, change: Text, now: Ticks) -> Node? {
+// Says which node crashes after a step of this change, if any, given when each change began.
+pub fn Hazard.draw(edit self, change: Text, now: Ticks, began: Map<Text, Ticks>) -> Node? {
   if @rate == 0 { return none }
-  is_spared = now - @began.get_or_insert(change, now) >= exposure
+  is_spared = now - began[change] >= exposure
   if is_spared or @rng.below(100) >= @rate { return none }
   @nodes[@rng.below(@nodes.size)]
 }

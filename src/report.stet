@@ -1,6 +1,5 @@
 // Sums up a run: its outcomes, its disk writes and the records that are left.
 import unicode
-import ./agenda { Ticks }
 import ./participant { Participant }
 import ./protocol { Name, Record }
 import ./retention
@@ -13,15 +12,12 @@ data WriteCounts { forced: Int = 0, lazy: Int = 0 }
 pub type Tally {
   writes: Map<Node, WriteCounts> = Map(),
   coordinator_forces: Map<Text, List<Record>> = Map(),  // By change.
-  began: Map<Text, Ticks> = Map(),
   last_awaited: Map<Text, Name> = Map(),  // Whose acknowledgment ended the coordinator's last wait.
 }
 
 pub fn Tally.new() -> Tally { Tally {} }
 
 pub fn Tally.add(edit self, step: Step) {
-  if step.action == :begin { @began[step.change] = step.time }
-
   // The acknowledgment that ends a wait is the one that brings on the end record.
   if step.action is :receive(:reply(name, :acknowledgment))
       and step.effects.writes.has(:lazy(:end)) {
@@ -114,11 +110,12 @@ fn records_kept(simulator: Simulator) -> Text {
 
 // Says when each change held its place in the coordinator's log.
 pub fn summarize_log(simulator: Simulator, tally: Tally) -> Text {
-  places = simulator.places
+  admission = simulator.admission
+  places = admission.places
   var rows = List<List<Text>>(), longest_wait = 0
   for index, change in simulator.scenario.changes.keys() {
-    due = simulator.due(index)
-    began = tally.began.get(change) else {
+    due = admission.due(index)
+    began = admission.began.get(change) else {
       rows.push([change, "{due}", "-", "-", "-"])
       continue
     }
@@ -140,7 +137,7 @@ pub fn summarize_log(simulator: Simulator, tally: Tally) -> Text {
   "Coordinator's log\n{tabulate(["CHANGE", "DUE", "BEGAN", "FREED", "LAST AWAITED"], rows)}"
     + "\nMost places held at once: {places.most_held}"
     + "\nLongest wait to begin: {longest_wait}"
-    + "\nChanges not begun: {rows.size - tally.began.size}\n"
+    + "\nChanges not begun: {rows.size - admission.began.size}\n"
 }
 
 pub fn tabulate(heading: List<Text>, take rows: List<List<Text>>) -> Text {

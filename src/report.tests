@@ -144,7 +144,7 @@ test "the log's report says when each change began and gave its place back" (
     }
 
     waits.push(began - 3 * index)
-    ending: Text = if run.places.freed.get(change) is some(freed) {
+    ending: Text = if run.admission.places.freed.get(change) is some(freed) {
       "{freed} {last_to_acknowledge(own) else "-"}"
     } else if change == "check-eve" {
       "- -"
@@ -157,7 +157,7 @@ test "the log's report says when each change began and gave its place back" (
 
   expect section(summary, "Coordinator's log") == expected
   expect summary.lines().last_items(3) == [
-    "Most places held at once: {run.places.most_held}",
+    "Most places held at once: {run.admission.places.most_held}",
     "Longest wait to begin: {waits.max() else 0}",
     "Changes not begun: {5 - waits.size}",
   ]

@@ -1,9 +1,10 @@
 // Runs a scenario one step at a time. It only chooses which event comes next: what a node does
 // about an event is up to `Transaction.step`.
+import ./admission { Admission }
 import ./agenda { Agenda, Ticks }
 import ./hazard { Hazard }
 import ./network { Faults, Network, Percent }
-import ./places { Limit, Places }
+import ./places { Limit }
 import ./protocol { Effects, Message, Record }
 import ./scenario { Scenario }
 import ./transaction { Event, Node, Transaction }
@@ -106,15 +107,10 @@ data Machine {
 pub type Simulator {
   pub readonly scenario: Scenario,
   pub readonly transactions: Map<Text, Transaction> = Map(),  // The changes that have begun.
-  pub readonly places: Places,
+  pub readonly admission: Admission,
   pub readonly step_count: Int = 0,
   pub readonly early_crashes: List<Crash> = [],  // Those that came before the first step.
-  gap: u32,
-  makes_room: Bool,
   agenda: Agenda<Task>,
-  upcoming: Deque<(Ticks, Text)> = Deque(),  // The changes that aren't on the agenda yet, and when.
-  blocked: Text? = none,  // The change that's off the agenda until a place is freed, or can be.
-  closable: Set<Text> = Set(),  // The changes that may be closed out to make room.
   network: Network,
   hazard: Hazard,
   machines: Map<Node, Machine>,
@@ -122,14 +118,13 @@ pub type Simulator {
 }
   // A change holds a place for just as long as it needs one.
   claim every change: Text {
-    @places.holders.has(change)
+    @admission.places.holders.has(change)
       == (@transactions.get(change) is some(transaction) and transaction.needs_place())
   }
-  // Rule 10: a change is off the agenda only while the log is full.
-  claim @blocked is none or @places.is_full()
+  // With `makes_room`, every change that can be closed out is known to be.
   claim every change: Text {
-    @closable.has(change)
-      == (@makes_room
+    @admission.closable.has(change)
+      == (@admission.makes_room
         and @transactions.get(change) is some(transaction)
         and transaction.coordinator.can_close_out())
   }
@@ -137,33 +132,25 @@ pub type Simulator {
 // Rule 9: whatever the coordinator's writes have left on its disk belongs to a change with a place,
 // and the places are within the limit.
 pub proof fn records_fit_in_the_log(simulator: Simulator, change: Text, record: Record) {
+  spec places = simulator.admission.places
   claim if simulator.transactions.get(change) is some(transaction)
       and transaction.keeps(:coordinator, record) {
-    simulator.places.holders.has(change)
+    places.holders.has(change)
   }
 
-  claim if simulator.places.limit is some(limit) { simulator.places.holders.size <= limit }
+  claim if places.limit is some(limit) { places.holders.size <= limit }
 }
 
 pub fn Simulator.new(scenario: Scenario, conditions: Conditions) -> Simulator {
-  claim result.places.limit == conditions.log_limit and result.step_count == 0
+  claim result.admission.places.limit == conditions.log_limit and result.step_count == 0
 
-  machines = Map.of(scenario.nodes(), node => (node, Machine {}))
-  network = Network(conditions.faults, conditions.seed)
-  places = Places(conditions.log_limit)
   var simulator = Simulator {
     scenario,
-    places,
-    gap: conditions.gap,
-    makes_room: conditions.makes_room,
+    admission: Admission(conditions.gap, conditions.log_limit, conditions.makes_room),
     agenda: Agenda.new(),
-    network,
+    network: Network(conditions.faults, conditions.seed),
     hazard: Hazard(conditions.crash_rate, scenario.nodes(), conditions.seed),
-    machines,
-  }
-
-  for index, change in scenario.changes.keys() {
-    simulator.upcoming.push_back((simulator.due(index), change))
+    machines: Map.of(scenario.nodes(), node => (node, Machine {})),
   }
 
   simulator.schedule_next_change()
@@ -172,9 +159,6 @@ pub fn Simulator.new(scenario: Scenario, conditions: Conditions) -> Simulator {
   simulator
 }
 
-// The tick that's planned for the change at this position in the scenario.
-pub fn Simulator.due(self, index: Int) -> Ticks { index * @gap }
-
 // Runs until nothing more can happen, and shows `observe` each step.
 pub fn Simulator.run(edit self, observe: fn(Step)) {
   while @advance() is some(step) { observe(step) }
@@ -182,12 +166,12 @@ pub fn Simulator.run(edit self, observe: fn(Step)) {
 
 // Returns none once the run is over.
 pub fn Simulator.advance(edit self) -> Step? {
-  claim @places.limit == old @places.limit
+  claim @admission.places.limit == old @admission.places.limit
   claim @step_count == old @step_count + if result is none { 0 } else { 1 }
 
   // Rule 12: closing out ends a change and frees its place, and an ended change stays so.
   claim if result is some(step) and step.action == :close_out {
-    @has_ended(step.change) and not @places.holders.has(step.change)
+    @has_ended(step.change) and not @admission.places.holders.has(step.change)
   }
 
   claim every change: Text {
@@ -276,7 +260,7 @@ fn Simulator.finish_step(
   for message in effects.messages { @schedule(0, node, change, :send(message)) }
   if effects.writes.any(write => write is :lazy(_)) { @schedule(flush_delay, node, change, :flush) }
   @step_count += 1
-  if @hazard.draw(change, @agenda.now) is some(victim) {
+  if @hazard.draw(change, @agenda.now, @admission.began) is some(victim) {
     @plan(Crash { node: victim, after_step: @step_count })
   }
 
@@ -302,21 +286,17 @@ fn Simulator.try_to_begin(edit self, take change: Text) -> Step? {
     return none
   }
 
-  if @places.is_full() and @scenario.changes[change].needs_place() {
-    @blocked = change
-    closed = try @oldest_closable()
-    effects = @apply(closed, :close_out)
-    return @finish_step(:coordinator, closed, :close_out, effects)
+  match @admission.request(change, @scenario.changes[change]) {
+    :begin => {
+      effects = @begin(change)
+      @finish_step(:coordinator, change, :begin, effects)
+    }
+    :close_out(other) => {
+      effects = @apply(other, :close_out)
+      @finish_step(:coordinator, other, :close_out, effects)
+    }
+    :wait => none
   }
-
-  effects = @begin(change)
-  @finish_step(:coordinator, change, :begin, effects)
-}
-
-// The one that has held its place longest. Each is flushed within a few ticks, and a tick has at
-// most one search, so none is looked at more than a few times.
-fn Simulator.oldest_closable(self) -> Text? {
-  @closable.keys().min_by(change => @transactions.position(change) else panic("it has begun"))
 }
 
 fn Simulator.plan(edit self, crash: Crash) {
@@ -392,7 +372,7 @@ pub fn Simulator.is_dead(self, node: Node) -> Bool { @machines[node].up_from is 
 
 fn Simulator.begin(edit self, name: Text) -> Effects {
   require not @transactions.has(name)
-  proved require not (@places.is_full() and @scenario.changes[name].needs_place())
+  proved require @admission.has_room_for(@scenario.changes[name])
   claim every other: Text {
     if (old self).has_ended(other) { @has_ended(other) }
   }
@@ -401,7 +381,7 @@ fn Simulator.begin(edit self, name: Text) -> Effects {
   (transaction, effects) = Transaction.begin(change.members, change.refusers)
   nodes = transaction.nodes()
   @transactions[name] = transaction
-  if change.needs_place() { @places.occupy(name) }
+  @admission.admit(name, change, @agenda.now)
   for node in nodes {
     if @is_up(node) {
       @machines[node].open.push(name)
@@ -418,7 +398,7 @@ fn Simulator.begin(edit self, name: Text) -> Effects {
 // The agenda holds one change at a time, so a crash or a full log puts off just that one, and the
 // rest follow it.
 fn Simulator.schedule_next_change(edit self) {
-  (planned, change) = @upcoming.pop_front() else return
+  (change, planned) = @admission.next(@scenario) else return
   @schedule(max(planned - @agenda.now, 0), :coordinator, change, :begin)
 }
 
@@ -426,27 +406,24 @@ fn Simulator.schedule_next_change(edit self) {
 fn Simulator.apply(edit self, change: Text, event: Event) -> Effects {
   // Rule 13: a change is closed out only if that was asked for, and another is waiting for a place.
   proved require if event == :close_out {
-    @makes_room
-      and @places.is_full()
-      and @blocked is some(next)
+    @admission.makes_room
+      and @admission.places.is_full()
+      and @admission.blocked is some(next)
       and @scenario.changes.get(next) is some(waiting)
       and waiting.needs_place()
   }
 
-  claim if event == :close_out and (old @closable).has(change) { @has_ended(change) }
+  claim if event == :close_out and (old @admission.closable).has(change) { @has_ended(change) }
   claim every name: Text {
     if (old self).has_ended(name) { @has_ended(name) }
   }
 
   edit transaction = @transactions[change]
   effects = transaction.step(event)
-  is_freed = transaction.coordinator.is_cleared() and @places.free(change, @agenda.now)
-  is_closable = @makes_room and transaction.coordinator.can_close_out()
-  if is_closable { @closable.add(change) } else { @closable.swap_remove(change) }
 
   // The waiting change tries again in the next tick. Nothing can take a place sooner: a tick's
   // beginnings come before any step that frees one, or end with it, and a crash outlasts its tick.
-  if (is_freed or is_closable) and @blocked.take() is some(next) {
+  if @admission.follow(change, transaction.coordinator, @agenda.now) is some(next) {
     @schedule(1, :coordinator, next, :begin)
   }
 

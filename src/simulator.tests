@@ -266,10 +266,12 @@ fn audit(scenario: Scenario, conditions: Conditions) {
 
     timetable.check(step, scenario, conditions.gap, room_from else 0)
     model.follow(step, scenario)
-    expect simulator.places.holders == Set.of(model.held.keys())
-    expect simulator.places.freed == model.freed and simulator.places.most_held == model.most_held
+    expect simulator.admission.places.holders == Set.of(model.held.keys())
+    expect simulator.admission.places.freed == model.freed
+      and simulator.admission.places.most_held == model.most_held
     for change, transaction in simulator.transactions {
-      expect simulator.places.holders.has(change) or not transaction.has_record(:coordinator)
+      expect simulator.admission.places.holders.has(change)
+        or not transaction.has_record(:coordinator)
     }
 
     members = scenario.changes[step.change].members
@@ -349,7 +351,7 @@ fn audit(scenario: Scenario, conditions: Conditions) {
 
   if not timetable.killed.is_empty() { return }
   expect simulator.transactions.size == scenario.changes.size
-  expect simulator.places.holders.is_empty()
+  expect simulator.admission.places.holders.is_empty()
   for _, transaction in simulator.transactions {
     expect transaction.outcome is not none and retention.kept_records(transaction) == []
     for _, system in transaction.participants {
@@ -457,8 +459,10 @@ test "a limit that's never reached changes nothing" (
   bureau = scenario.parse(payroll)
   endless = Conditions { gap, crashes: payroll_outages(drawn) }
   (simulator, steps) = finished(bureau, endless)
-  expect finished(bureau, Conditions { ..endless, log_limit: simulator.places.most_held }).1
-    == steps
+  expect finished(bureau, Conditions {
+    ..endless,
+    log_limit: simulator.admission.places.most_held,
+  }).1 == steps
 }
 
 test "making room changes nothing if no change would wait for a place" (
@@ -532,7 +536,8 @@ test "a place comes back once the change is forgotten and none of its records is
     ("c r", true, 9),
   )
   simulator = finished(one_change(members, if refuses { "r" } else { none })).0
-  expect simulator.places.freed.get("x") == freed and simulator.places.holders.is_empty()
+  expect simulator.admission.places.freed.get("x") == freed
+    and simulator.admission.places.holders.is_empty()
 }
 
 test "a coordinator's crash frees just the places with nothing on disk" {
@@ -541,7 +546,8 @@ test "a coordinator's crash frees just the places with nothing on disk" {
   crash = Crash { node: :coordinator, after_step: 2, is_permanent: each(false, true) }
   var simulator = Simulator(bureau, Conditions { gap: 0, crashes: [crash] })
   for _ in 0..2 { _ = simulator.advance() }
-  expect simulator.places.holders.keys() == ["y"] and simulator.places.freed["x"] == 0
+  expect simulator.admission.places.holders.keys() == ["y"]
+    and simulator.admission.places.freed["x"] == 0
 }
 
 // The ticks at which a node times out, in a run of one change that has these crashes.

@@ -6,7 +6,7 @@ import ./network { Faults, LossPercent, Percent }
 import ./places { Limit }
 import ./report { Tally }
 import ./scenario { Scenario }
-import ./simulator { Conditions, Crash, Downtime, Simulator }
+import ./simulator { Conditions, Crash, Downtime, Outage, Simulator, usual_outage }
 import ./sweep { Sweep }
 import ./trace
 
@@ -107,8 +107,8 @@ fn run(scenario: Scenario, options: RunOptions) -> Text {
 }
 
 fn read_conditions(scenario: Scenario, options: RunOptions) -> Conditions {
-  crashes = options.crash.map(text => read_crash(scenario, text, is_permanent: false))
-    + options.kill.map(text => read_crash(scenario, text, is_permanent: true))
+  crashes = options.crash.map(text => read_crash(scenario, text, is_kill: false))
+    + options.kill.map(text => read_crash(scenario, text, is_kill: true))
   faults = Faults { lose: options.lose, delay: options.delay, duplicate: options.duplicate }
   Conditions {
     gap: options.gap,
@@ -121,26 +121,27 @@ fn read_conditions(scenario: Scenario, options: RunOptions) -> Conditions {
   }
 }
 
-fn read_crash(scenario: Scenario, text: Str, is_permanent: Bool) -> Crash {
+fn read_crash(scenario: Scenario, text: Str, is_kill: Bool) -> Crash {
   (name, timing) = text.cut_last('@')
   (digits, length) = (timing else "").cut('+')
   if digits.parse_digits(10) is some(number) and Size.of(number) is some(after_step) {
     node = scenario.nodes().first_where(node => node.name() == name)
       else fail InvalidInput { message: "no node is called {name}" }
-    ticks = length else return Crash { node, after_step, is_permanent }
-    if is_permanent {
-      fail InvalidInput { message: "--kill is for good, so it can't have +{ticks}" }
-    }
-
-    return Crash { node, after_step, downtime: read_downtime(ticks) }
+    return Crash { node, after_step, outage: read_outage(length, is_kill) }
   }
 
   fail InvalidInput { message: "expected NODE@STEP, as in coordinator@12, and not {text}" }
 }
 
-fn read_downtime(digits: Str) -> Downtime {
+// `length` is what follows the +, if there is one.
+fn read_outage(length: Str?, is_kill: Bool) -> Outage {
+  digits = length else return if is_kill { :for_good } else { usual_outage }
+  if is_kill {
+    fail InvalidInput { message: "--kill is for good, so it can't have +{digits}" }
+  }
+
   if digits.parse_digits(10) is some(number) and Downtime.of(number) is some(downtime) {
-    return downtime
+    return :lasting(downtime)
   }
 
   fail InvalidInput { message: "expected an outage of +1 to +1000000 ticks, and not +{digits}" }

@@ -17,12 +17,11 @@ const system_patience: Ticks = 15
 
 pub type Downtime = Ticks where 1 <= it <= 1_000_000
 
-pub data Crash {
-  node: Node,
-  after_step: Size,
-  is_permanent: Bool = false,
-  downtime: Downtime = 25,  // This has no effect if it's permanent.
-}
+pub type Outage = lasting(Downtime) | for_good
+
+pub const usual_outage: Outage = :lasting(25)
+
+pub data Crash { node: Node, after_step: Size, outage: Outage = usual_outage }
 
 pub data Conditions {
   gap: u32 = 20,  // The changes begin this many ticks apart.
@@ -326,11 +325,15 @@ fn Simulator.crash(edit self, crash: Crash) {
     if (old self).has_ended(change) { @has_ended(change) }
   }
 
-  Crash { node, is_permanent, downtime, .. } = crash
+  node = crash.node
   up_from = @machines[node].up_from else panic("a killed node can't crash")
-  restart = max(up_from, @agenda.now + downtime)
+  restart: Ticks? = match crash.outage {
+    :lasting(downtime) => max(up_from, @agenda.now + downtime)
+    :for_good => none
+  }
+
   @machines[node].crash_count += 1
-  @machines[node].up_from = if is_permanent { none } else { restart }
+  @machines[node].up_from = restart
   open = replace(edit @machines[node].open, [])
   for change in reverse open {
     _ = @apply(change, :local(node, :crash))
@@ -342,8 +345,8 @@ fn Simulator.crash(edit self, crash: Crash) {
     }
   }
 
-  if not is_permanent and @machines[node].unread.first() is some(oldest) {
-    @schedule(restart - @agenda.now, node, oldest, :recover)
+  if restart is some(time) and @machines[node].unread.first() is some(oldest) {
+    @schedule(time - @agenda.now, node, oldest, :recover)
   }
 }
 

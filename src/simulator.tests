@@ -51,7 +51,7 @@ fn ModelLog.kept(self, node: Node) -> List<Text> {
 // A model of the timing in NOTES.md. Its numbers are written out, so that it notices if one of the
 // simulator's changes.
 data Timetable {
-  restarts: Map<Node, Ticks> = Map(),  // For each node that has crashed.
+  restarts: Map<Node, Ticks> = Map(),  // For each node that has had an outage.
   killed: Set<Node> = Set(),
   begun_count: Int = 0,
   last_beginning: Ticks = 0,
@@ -65,8 +65,11 @@ data Timetable {
 data Due { time: Ticks, node: Node, change: Text, action: Action }
 
 fn Timetable.crash(edit self, crash: Crash, time: Ticks) {
-  @restarts[crash.node] = max(@restarts.get(crash.node) else 0, time + crash.downtime)
-  if crash.is_permanent { @killed.add(crash.node) }
+  match crash.outage {
+    :lasting(ticks) => @restarts[crash.node] = max(@restarts.get(crash.node) else 0, time + ticks)
+    :for_good => _ = @killed.add(crash.node)
+  }
+
   @timers.retain((key, _) => key.0 != crash.node)
   @due.retain(due => due.node != crash.node or due.action is :receive(_))
 }
@@ -76,7 +79,7 @@ fn Timetable.crashes_after(self, step: Int, planned: [Crash]) -> List<Crash> {
   var crashes = List<Crash>()
   for crash in planned {
     is_dead = @killed.has(crash.node)
-      or crashes.any(earlier => earlier.node == crash.node and earlier.is_permanent)
+      or crashes.any(earlier => earlier.node == crash.node and earlier.outage == :for_good)
     if crash.after_step == step and not is_dead { crashes.push(crash) }
   }
 
@@ -377,9 +380,9 @@ fn expect_to_wait_only_for(killed: Set<Node>, transaction: Transaction) {
 type NodeIndex = Int where 0 <= it < 5
 type EarlyStep = Int where 0 <= it <= 100
 
-fn payroll_crashes(drawn: [(NodeIndex, EarlyStep)], is_permanent: Bool = false) -> List<Crash> {
+fn payroll_crashes(drawn: [(NodeIndex, EarlyStep)], outage: Outage = usual_outage) -> List<Crash> {
   nodes = scenario.parse(payroll).nodes()
-  drawn.map(((index, after_step)) => Crash { node: nodes[index], after_step, is_permanent })
+  drawn.map(((index, after_step)) => Crash { node: nodes[index], after_step, outage })
 }
 
 test "the rules hold through any crashes" (drawn: List<(NodeIndex, EarlyStep)>, gap: u8) {
@@ -387,15 +390,19 @@ test "the rules hold through any crashes" (drawn: List<(NodeIndex, EarlyStep)>, 
 }
 
 // Outages from one tick to several times the usual length. test/run.sh tries the longest.
-type Outage = Int where 1 <= it <= 120
+type ShortDowntime = Int where 1 <= it <= 120
 
-fn payroll_outages(drawn: [(NodeIndex, EarlyStep, Outage)]) -> List<Crash> {
+fn payroll_outages(drawn: [(NodeIndex, EarlyStep, ShortDowntime)]) -> List<Crash> {
   nodes = scenario.parse(payroll).nodes()
-  drawn.map(((index, after_step, downtime)) => Crash { node: nodes[index], after_step, downtime })
+  drawn.map(((index, after_step, downtime)) => Crash {
+    node: nodes[index],
+    after_step,
+    outage: :lasting(downtime),
+  })
 }
 
 test "the rules hold through outages of any length" (
-  drawn: List<(NodeIndex, EarlyStep, Outage)>,
+  drawn: List<(NodeIndex, EarlyStep, ShortDowntime)>,
   gap: u8,
 ) {
   audit(scenario.parse(payroll), Conditions { gap, crashes: payroll_outages(drawn) })
@@ -406,7 +413,7 @@ test "a run ends even if nodes never come back" (
   killed: (NodeIndex, EarlyStep),
   gap: u8,
 ) {
-  crashes = payroll_crashes(drawn) + payroll_crashes([killed], is_permanent: true)
+  crashes = payroll_crashes(drawn) + payroll_crashes([killed], outage: :for_good)
   audit(scenario.parse(payroll), Conditions { gap, crashes })
 }
 
@@ -414,12 +421,12 @@ test "a run ends even if nodes never come back" (
 type SmallLimit = Int where 1 <= it <= 4
 
 test "a full log only delays beginnings, through any outages and kills" (
-  drawn: List<(NodeIndex, EarlyStep, Outage)>,
+  drawn: List<(NodeIndex, EarlyStep, ShortDowntime)>,
   killed: (NodeIndex, EarlyStep)?,
   log_limit: SmallLimit,
   gap: u8,
 ) {
-  kills = if killed is some(kill) { payroll_crashes([kill], is_permanent: true) } else { [] }
+  kills = if killed is some(kill) { payroll_crashes([kill], outage: :for_good) } else { [] }
   crashes = payroll_outages(drawn) + kills
   for makes_room in [false, true] {
     audit(scenario.parse(payroll), Conditions { gap, log_limit, makes_room, crashes })
@@ -447,13 +454,13 @@ test "a full log's rules hold whichever step a short outage follows" {
 
   node = each(bureau.nodes())
   for step in finished(bureau, conditions).1 {
-    crashes: List<Crash> = [Crash { node, after_step: step.number, downtime: 1 }]
+    crashes: List<Crash> = [Crash { node, after_step: step.number, outage: :lasting(1) }]
     audit(bureau, Conditions { ..conditions, crashes })
   }
 }
 
 test "a limit that's never reached changes nothing" (
-  drawn: List<(NodeIndex, EarlyStep, Outage)>,
+  drawn: List<(NodeIndex, EarlyStep, ShortDowntime)>,
   gap: u8,
 ) {
   bureau = scenario.parse(payroll)
@@ -466,7 +473,7 @@ test "a limit that's never reached changes nothing" (
 }
 
 test "making room changes nothing if no change would wait for a place" (
-  drawn: List<(NodeIndex, EarlyStep, Outage)>,
+  drawn: List<(NodeIndex, EarlyStep, ShortDowntime)>,
   log_limit: SmallLimit?,
   gap: u8,
 ) {
@@ -498,7 +505,7 @@ test "a change isn't closed out until its votes and acknowledgments are in" {
 }
 
 test "a change that awaits a dead system is passed over, however long it has held its place" {
-  killed = Crash { node: :system("a"), after_step: 4, is_permanent: true }  // It has just voted.
+  killed = Crash { node: :system("a"), after_step: 4, outage: :for_good }  // It has just voted.
   conditions = Conditions { gap: 5, log_limit: 1, crashes: [killed] }
   changes = "change x a\nchange y c\nchange z c"
   expect turns(changes, conditions) == ["0 begin x"]
@@ -543,7 +550,7 @@ test "a place comes back once the change is forgotten and none of its records is
 test "a coordinator's crash frees just the places with nothing on disk" {
   bureau =
     scenario.parse("system a presumes-abort\nsystem c presumes-commit\nchange x a\nchange y c")
-  crash = Crash { node: :coordinator, after_step: 2, is_permanent: each(false, true) }
+  crash = Crash { node: :coordinator, after_step: 2, outage: each(usual_outage, :for_good) }
   var simulator = Simulator(bureau, Conditions { gap: 0, crashes: [crash] })
   for _ in 0..2 { _ = simulator.advance() }
   expect simulator.admission.places.holders.keys() == ["y"]
@@ -561,22 +568,22 @@ test "the coordinator aborts a vote after 10 ticks, and repeats its decision eve
   // c is down until tick 25, and the abort has to wait for it.
   crash = Crash { node: :system("c"), after_step: 0 }
   expect timeouts(:coordinator, "c", [crash]) == [10, 20, 30]
-  expect timeouts(:coordinator, "c", [Crash { ..crash, is_permanent: true }]) == [10]
+  expect timeouts(:coordinator, "c", [Crash { ..crash, outage: :for_good }]) == [10]
 }
 
 test "a system gives up after 15 ticks, or asks every 15 if it's in doubt" {
   // The coordinator crashes before it sends the prepare, or else just after.
-  early = Crash { node: :coordinator, after_step: 1, is_permanent: each(false, true) }
+  early = Crash { node: :coordinator, after_step: 1, outage: each(usual_outage, :for_good) }
   expect timeouts(:system("a"), "a", [early]) == [15]
   crash = Crash { node: :coordinator, after_step: 2 }
   expect timeouts(:system("a"), "a", [crash]) == [15, 30]
-  expect timeouts(:system("a"), "a", [Crash { ..crash, is_permanent: true }]) == []
+  expect timeouts(:system("a"), "a", [Crash { ..crash, outage: :for_good }]) == []
 }
 
 test "a dead system doesn't stop the coordinator repeating its decision to a live one" {
   bureau = scenario.parse("system a presumes-commit\nsystem b presumes-commit\nchange x a b")
   crashes: List<Crash> = [
-    Crash { node: :system("a"), after_step: 0, is_permanent: true },
+    Crash { node: :system("a"), after_step: 0, outage: :for_good },
     Crash { node: :system("b"), after_step: 0 },
   ]
   simulator = finished(bureau, Conditions { crashes }).0
@@ -597,7 +604,7 @@ test "nodes that restart together take turns to recover all their records, oldes
 
 test "a later crash doesn't bring a killed node back" {
   node = each(one_change().nodes())
-  killed = Crash { node, after_step: 10, is_permanent: true }
+  killed = Crash { node, after_step: 10, outage: :for_good }
   crashes: List<Crash> = [killed, Crash { node, after_step: each(10, 11) }]
   (simulator, steps) = finished(one_change(), Conditions { crashes })
   expect simulator.is_dead(node)
@@ -628,7 +635,7 @@ test "random crashes come at about the given rate, and fall evenly on the nodes"
   steps = exposed_steps(crash_rate: 25)
   expect steps.all(step => step.crashes.all(crash => crash.after_step == step.number))
   crashes = steps.flat_map(step => step.crashes)
-  expect crashes.all(crash => crash.downtime == 25 and not crash.is_permanent)
+  expect crashes.all(crash => crash.outage == :lasting(25))
 
   // A quarter of 8,000 steps is 2,000, or 400 for each node.
   expect 1900 < crashes.size < 2100
@@ -714,7 +721,7 @@ test "a run's work is in proportion to its steps and crashes" (
   set_time_limit(120s)
 
   // With c dead, the coordinator's records pile up.
-  killed = Crash { node: :system("c"), after_step: 0, is_permanent: true }
+  killed = Crash { node: :system("c"), after_step: 0, outage: :for_good }
   crashes: List<Crash> = if is_killed { [killed] } else { [] }
   expect_work_in_proportion(Conditions { gap, crashes, seed }, crash_rate)
 }
@@ -727,14 +734,14 @@ test "a node with many records can crash after every step at little cost" {
 
 test "waiting for a place costs no work, however long it lasts" {
   // The first change holds its place until c is back.
-  outage = Crash { node: :system("c"), after_step: 0, downtime: 2000 }
+  crash = Crash { node: :system("c"), after_step: 0, outage: :lasting(2000) }
   makes_room = each(false, true)
-  chosen = Conditions { gap: each(0, 20), log_limit: 1, makes_room, crashes: [outage] }
+  chosen = Conditions { gap: each(0, 20), log_limit: 1, makes_room, crashes: [crash] }
   expect_work_in_proportion(chosen, crash_rate: each(0, 10))
 }
 
 test "a log that's full for good ends the run at no cost" {
-  killed = Crash { node: :system("c"), after_step: 0, is_permanent: true }
+  killed = Crash { node: :system("c"), after_step: 0, outage: :for_good }
   chosen = Conditions { log_limit: 1, makes_room: each(false, true), crashes: [killed] }
   expect_work_in_proportion(chosen, crash_rate: 0)
 }
@@ -745,7 +752,7 @@ type Period = Int where 1 <= it <= 40
 test "a run's work is in proportion to its steps and crashes, however wide its changes" (
   width: Width,
   period: Period,
-  outage: Outage,
+  downtime: ShortDowntime,
   gap: u8,
 ) {
   set_time_limit(120s)
@@ -754,8 +761,12 @@ test "a run's work is in proportion to its steps and crashes, however wide its c
   changes =
     Map.of(List.filled_by(20, at => at), at => ("x{at}", scenario.Change { members: systems }))
   node = each(Node.coordinator, Node.system("s0"))
-  crashes =
-    List.filled_by(200, at => Crash { node, after_step: period * (at + 1), downtime: outage })
+  crashes = List.filled_by(200, at => Crash {
+    node,
+    after_step: period * (at + 1),
+    outage: :lasting(downtime),
+  })
+
   var simulator = Simulator(Scenario { systems, changes }, Conditions { gap, crashes })
   var listed = 0
   simulator.run(step => { listed += step.effects.messages.size })

@@ -86,7 +86,7 @@ test "a sweep adds up the records that its runs leave" {
   // A sweep's own crashes never leave one. With a dead after its vote, the coordinator keeps its
   // initiation and commit records, and a keeps its prepared record.
   var sweep = Sweep.of(one_change(), gap: 0, depth: 0)
-  killed = Crash { node: :system("a"), after_step: 13, is_permanent: true }
+  killed = Crash { node: :system("a"), after_step: 13, outage: :for_good }
   for _ in 0..2 {
     _ = sweep.add_run(Simulator(one_change(), Conditions { crashes: [killed] }))
   }

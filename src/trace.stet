@@ -42,7 +42,7 @@ pub fn narrate(step: Step) -> List<Text> {
 
 fn describe_crashes(crashes: [Crash], indent: Size) -> List<Text> {
   crashes.map(crash => {
-    fate = if crash.is_permanent { "crashes for good" } else { "crashes" }
+    fate = if crash.outage == :for_good { "crashes for good" } else { "crashes" }
     "{" ".repeat(indent)}  *** {crash.node.name()} {fate} ***"
   })
 }

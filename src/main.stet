@@ -68,13 +68,10 @@ fn main() -> u8 {
 fn execute(command: Command) -> Text {
   match command {
     :run(file, options) => run(load(file), options)
-    :sweep(file, options) => Sweep.of(
-      load(file),
-      options.gap,
-      options.depth,
-      options.log_limit,
-      options.make_room,
-    ).summarize()
+    :sweep(file, SweepOptions { depth, gap, log_limit, make_room }) => {
+      conditions = Conditions { gap, log_limit, makes_room: make_room }
+      Sweep.of(load(file), conditions, depth).summarize()
+    }
   }
 }
 

@@ -439,7 +439,7 @@ test "a sweep counts how each change ends" with scenarios {
 test "a sweep uses its --depth and --gap" with scenarios {
   (options, gap, depth) =
     each(("", 20, 1), ("--depth 0", 20, 0), ("--depth 2", 20, 2), ("--gap 0", 0, 1))
-  expected = Sweep.of(scenario.parse(bureau), u32(gap), depth).summarize()
+  expected = Sweep.of(scenario.parse(bureau), Conditions { gap: u32(gap) }, depth).summarize()
   with_tool(() => {
     expect run_command("sweep bureau {options}").stdout == expected
   })
@@ -1108,7 +1108,8 @@ test "--make-room does nothing without a limit" with scenarios {
 
 test "a sweep makes room if it's told to" with scenarios {
   changes = scenario.parse(payroll)
-  expected = Sweep.of(changes, gap: 0, depth: 1, log_limit: 1, makes_room: true).summarize()
+  expected =
+    Sweep.of(changes, Conditions { gap: 0, log_limit: 1, makes_room: true }, depth: 1).summarize()
   with_tool(() => {
     expect run_command("sweep payroll --gap 0 --log-limit 1 --make-room").stdout == expected
     expect run_command("sweep payroll --gap 0 --log-limit 1").stdout != expected

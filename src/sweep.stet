@@ -1,5 +1,4 @@
 // Reruns a scenario with each node crashing after each step in turn.
-import ./places { Limit }
 import ./report
 import ./retention
 import ./scenario { Scenario }
@@ -16,19 +15,14 @@ data Endings {
 
 pub type Sweep { run_count: Int = 0, records_left: Int = 0, endings: Map<Text, Endings> }
 
-// Tries every run that has at most `depth` crashes.
-pub fn Sweep.of(
-  scenario: Scenario,
-  gap: u32,
-  depth: Size,
-  log_limit: Limit? = none,
-  makes_room: Bool = false,
-) -> Sweep {
+// Tries every run that has at most `depth` crashes, which the sweep chooses itself.
+pub fn Sweep.of(scenario: Scenario, conditions: Conditions, depth: Size) -> Sweep {
+  require conditions.crashes.is_empty()
+
   var sweep = Sweep { endings: Map.of(scenario.changes.keys(), name => (name, Endings {})) }
   var plans: List<List<Crash>> = [[]]
   while plans.pop() is some(crashes) {
-    step_count =
-      sweep.add_run(Simulator(scenario, Conditions { gap, log_limit, makes_room, crashes }))
+    step_count = sweep.add_run(Simulator(scenario, Conditions { ..conditions, crashes }))
     if crashes.size == depth { continue }
     for after_step in (crashes.last()?.after_step else 1)..=step_count {
       for node in scenario.nodes() { plans.push(crashes + [Crash { node, after_step }]) }

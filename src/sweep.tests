@@ -3,13 +3,13 @@ import ./samples { one_change }
 test "a sweep crashes each node after each step" {
   // A reader's change takes five steps: begin, and the sending and receiving of a prepare and a
   // vote. It aborts if the coordinator crashes before the last, or the reader before it has voted.
-  sweep = Sweep.of(one_change("r"), gap: 0, depth: 1)
+  sweep = Sweep.of(one_change("r"), Conditions { gap: 0 }, depth: 1)
   expect sweep.run_count == 1 + 5 * 4
   expect sweep.endings["x"] == Endings { committed: 14, aborted: 4 + 3 }
 }
 
 test "two crashes reach both presumptions, and leave no record" {
-  sweep = Sweep.of(one_change(), gap: 0, depth: 2)
+  sweep = Sweep.of(one_change(), Conditions { gap: 0 }, depth: 2)
   endings = sweep.endings["x"]
   expect endings.presumed_commit > 0 and endings.presumed_abort > 0
   expect endings.committed + endings.aborted == sweep.run_count
@@ -17,7 +17,8 @@ test "two crashes reach both presumptions, and leave no record" {
 }
 
 test "no crashes make a refused change commit" {
-  endings = Sweep.of(one_change(refuser: each("a", "c", "r")), gap: 0, depth: 2).endings["x"]
+  endings =
+    Sweep.of(one_change(refuser: each("a", "c", "r")), Conditions { gap: 0 }, depth: 2).endings["x"]
   expect endings.committed == 0 and endings.presumed_commit == 0
 }
 
@@ -70,7 +71,8 @@ test "a sweep of depth 2 counts what plain loops over every pair of crashes do" 
     }
   }
 
-  expect Sweep.of(bureau, gap, depth: 2) == Sweep { run_count: plans.size, endings: expected }
+  expect Sweep.of(bureau, Conditions { gap }, depth: 2)
+    == Sweep { run_count: plans.size, endings: expected }
 }
 
 test "the summary puts each count in its own column" {
@@ -85,7 +87,7 @@ test "the summary puts each count in its own column" {
 test "a sweep adds up the records that its runs leave" {
   // A sweep's own crashes never leave one. With a dead after its vote, the coordinator keeps its
   // initiation and commit records, and a keeps its prepared record.
-  var sweep = Sweep.of(one_change(), gap: 0, depth: 0)
+  var sweep = Sweep.of(one_change(), Conditions { gap: 0 }, depth: 0)
   killed = Crash { node: :system("a"), after_step: 13, outage: :for_good }
   for _ in 0..2 {
     _ = sweep.add_run(Simulator(one_change(), Conditions { crashes: [killed] }))

@@ -127,6 +127,12 @@ pub type Simulator {
         and @transactions.get(change) is some(transaction)
         and transaction.coordinator.can_close_out())
   }
+  // Rule 12: a change that has ended stays so.
+  claim every method {
+    every change: Text {
+      if (old self).has_ended(change) { @has_ended(change) }
+    }
+  }
 
 // Rule 9: whatever the coordinator's writes have left on its disk belongs to a change with a place,
 // and the places are within the limit.
@@ -168,13 +174,9 @@ pub fn Simulator.advance(edit self) -> Step? {
   claim @admission.places.limit == old @admission.places.limit
   claim @step_count == old @step_count + if result is none { 0 } else { 1 }
 
-  // Rule 12: closing out ends a change and frees its place, and an ended change stays so.
+  // Rule 12: closing out ends a change and frees its place.
   claim if result is some(step) and step.action == :close_out {
     @has_ended(step.change) and not @admission.places.holders.has(step.change)
-  }
-
-  claim every change: Text {
-    if (old self).has_ended(change) { @has_ended(change) }
   }
 
   // Once a run is over, only a killed node is down.
@@ -206,10 +208,8 @@ spec fn Simulator.has_ended(self, change: Text) -> Bool {
 
 // Returns none if there turns out to be nothing to do.
 fn Simulator.perform(edit self, take task: Task) -> Step? {
+  claim @step_count == old @step_count + if result is none { 0 } else { 1 }
   claim if result is some(step) and step.action == :close_out { @has_ended(step.change) }
-  claim every name: Text {
-    if (old self).has_ended(name) { @has_ended(name) }
-  }
 
   Task { node, change, job, crash_count } = take task
   if not job.survives_a_crash() and crash_count != @machines[node].crash_count { return none }
@@ -256,6 +256,9 @@ fn Simulator.finish_step(
   take effects: Effects,
   take arrivals: List<Ticks> = [],
 ) -> Step {
+  claim @step_count == old @step_count + 1
+  claim result.change == old change and result.action == old action
+
   for message in effects.messages { @schedule(0, node, change, :send(message)) }
   if effects.writes.any(write => write is :lazy(_)) { @schedule(flush_delay, node, change, :flush) }
   @step_count += 1
@@ -279,6 +282,9 @@ fn Simulator.send(edit self, take node: Node, take change: Text, take message: M
 // A change waits for the coordinator, and then for a place in its log. If another can be closed out
 // for it, that takes its turn.
 fn Simulator.try_to_begin(edit self, take change: Text) -> Step? {
+  claim @step_count == old @step_count + if result is none { 0 } else { 1 }
+  claim if result is some(step) and step.action == :close_out { @has_ended(step.change) }
+
   if not @is_up(:coordinator) {
     restart = try @machines[:coordinator].up_from
     @schedule(restart - @agenda.now, :coordinator, change, :begin)
@@ -304,10 +310,6 @@ fn Simulator.plan(edit self, crash: Crash) {
 
 // Returns the crashes that happen. A killed node can't crash again.
 fn Simulator.crash_as_planned(edit self) -> List<Crash> {
-  claim every change: Text {
-    if (old self).has_ended(change) { @has_ended(change) }
-  }
-
   due = @crashes.swap_remove(@step_count) else return []
   var happened = List<Crash>()
   for crash in due {
@@ -321,10 +323,6 @@ fn Simulator.crash_as_planned(edit self) -> List<Crash> {
 
 // A node that's already down restarts at the later of its two times.
 fn Simulator.crash(edit self, crash: Crash) {
-  claim every change: Text {
-    if (old self).has_ended(change) { @has_ended(change) }
-  }
-
   node = crash.node
   up_from = @machines[node].up_from else panic("a killed node can't crash")
   restart: Ticks? = match crash.outage {
@@ -376,9 +374,6 @@ pub fn Simulator.is_dead(self, node: Node) -> Bool { @machines[node].up_from is 
 fn Simulator.begin(edit self, name: Text) -> Effects {
   require not @transactions.has(name)
   proved require @admission.has_room_for(@scenario.changes[name])
-  claim every other: Text {
-    if (old self).has_ended(other) { @has_ended(other) }
-  }
 
   change = @scenario.changes[name]
   (transaction, effects) = Transaction.begin(change.members, change.refusers)
@@ -417,9 +412,6 @@ fn Simulator.apply(edit self, change: Text, event: Event) -> Effects {
   }
 
   claim if event == :close_out and (old @admission.closable).has(change) { @has_ended(change) }
-  claim every name: Text {
-    if (old self).has_ended(name) { @has_ended(name) }
-  }
 
   edit transaction = @transactions[change]
   effects = transaction.step(event)

@@ -1,48 +1,35 @@
 import server/scenarios { CommandResult, run_command }
-import ./samples { payroll }
+import ./helpers { squeezed_rows }
+import ./samples { many_changes, one_system, payroll, queue, two_changes }
 
-const bureau = """
-  system a presumes-abort
-  system c presumes-commit
-  system r read-only
-  change hire a c r
-  change pay a r
-  refuse pay r
-  """
+with scenarios
 
-const queue = """
-  system ledger presumes-abort
-  system pensions presumes-commit
-  system tax-codes read-only
-  change pay-bo ledger
-  change check-eve tax-codes
-  change enroll-cy pensions
-  refuse pay-bo ledger
-  """
+// Runs the command on a machine whose only file is called scenario, and has this text.
+pub fn commits(text: Str, arguments: Str) -> CommandResult {
+  var result = CommandResult {}
+  scenarios.run(main, autostart: false, files: [("scenario", text.bytes)], () => {
+    result = run_command(arguments)
+  })
 
-const wages = """
-  system ledger presumes-abort
-  change pay-bo ledger
-  change pay-di ledger
-  change pay-flo ledger
-  """
-
-fn with_tool(scene: fn()) {
-  files = [
-    ("bureau", bureau),
-    ("payroll", payroll),
-    ("queue", queue),
-    ("wages", wages),
-    ("single", "system c presumes-commit\nchange x c"),
-    ("at-sign", "system c@hq presumes-commit\nchange x c@hq"),
-    ("plus-sign", "system c+1 presumes-commit\nchange x c+1"),
-    ("empty", ""),
-    ("broken", "\nchange hire a"),
-  ]
-  scenarios.run(main, autostart: false, files: files.map(x => (x.0, x.1.bytes)), scene)
+  result
 }
 
-test "a run reports outcomes, writes and records" with scenarios {
+// What `run` prints with these options. It has to succeed.
+pub fn printed(text: Str, options: Str = "") -> Text {
+  result = commits(text, "run scenario {options}")
+  expect result.exit_code == 0 and result.stderr == ""
+  result.stdout
+}
+
+// The lines of a run's trace that have this phrase. There has to be one.
+pub fn traced(text: Str, options: Str, phrase: Str = "") -> List<Text> {
+  output = printed(text, "{options} --trace")
+  lines = output.cut_text("\n\n").0.lines().filter(line => line.contains(phrase))
+  expect not lines.is_empty()
+  lines.map(line => Text(line))
+}
+
+test "a run reports outcomes, writes and records" {
   expected = """
     Outcomes after 33 steps
       CHANGE  OUTCOME    COORDINATOR FORCED  SYSTEMS
@@ -60,12 +47,10 @@ test "a run reports outcomes, writes and records" with scenarios {
       none
 
     """
-  with_tool(() => {
-    expect run_command("run bureau") == CommandResult { stdout: expected }
-  })
+  expect commits(two_changes, "run scenario") == CommandResult { stdout: expected }
 }
 
-test "a run that's stopped early says why each record is kept" with scenarios {
+test "a run that's stopped early says why each record is kept" {
   expected = """
     Outcomes after 5 steps
       CHANGE  OUTCOME    COORDINATOR FORCED  SYSTEMS
@@ -85,33 +70,36 @@ test "a run that's stopped early says why each record is kept" with scenarios {
       hire    a            prepared    it promised to commit if told, and doesn't know the outcome
 
     """
-  with_tool(() => {
-    expect run_command("run bureau --stop 5") == CommandResult { stdout: expected }
-  })
+  expect commits(two_changes, "run scenario --stop 5") == CommandResult { stdout: expected }
 }
 
-test "an empty scenario runs" with scenarios {
-  with_tool(() => {
-    expect run_command("run empty").stdout.starts_with("Outcomes after 0 steps\n  none\n")
-  })
+test "an empty scenario runs" {
+  expect printed("").starts_with("Outcomes after 0 steps\n  none\n")
 }
 
-test "bad input exits with 2, and says what's wrong" with scenarios {
-  (arguments, message) = each(
-    ("run missing", "missing: no such file or folder"),
-    ("run bureau --crash b@1", "no node is called b"),
-    ("run bureau --kill a", "expected NODE@STEP, as in coordinator@12, and not a"),
-    ("run bureau --crash a@-1", "expected NODE@STEP, as in coordinator@12, and not a@-1"),
-    ("run bureau --crash a@x+5", "expected NODE@STEP, as in coordinator@12, and not a@x+5"),
-    ("run payroll --kill ledger@13+5", "--kill is for good, so it can't have +5"),
-    ("run broken", "broken:2: no system above is called a"),
+test "bad input exits with 2, and says what's wrong" {
+  (text, arguments, message): (Str, Str, Str) = each(
+    (two_changes, "missing", "missing: no such file or folder"),
+    (two_changes, "scenario --crash b@1", "no node is called b"),
+    (two_changes, "scenario --kill a", "expected NODE@STEP, as in coordinator@12, and not a"),
+    (
+      two_changes,
+      "scenario --crash a@-1",
+      "expected NODE@STEP, as in coordinator@12, and not a@-1",
+    ),
+    (
+      two_changes,
+      "scenario --crash a@x+5",
+      "expected NODE@STEP, as in coordinator@12, and not a@x+5",
+    ),
+    (payroll, "scenario --kill ledger@13+5", "--kill is for good, so it can't have +5"),
+    ("\nchange hire a", "scenario", "scenario:2: no system above is called a"),
   )
-  with_tool(() => {
-    expect run_command(arguments) == CommandResult { exit_code: 2, stderr: "commits: {message}\n" }
-  })
+  expect commits(text, "run {arguments}")
+    == CommandResult { exit_code: 2, stderr: "commits: {message}\n" }
 }
 
-test "a system that loses its commit asks, and presumes the true outcome" with scenarios {
+test "a system that loses its commit asks, and presumes the true outcome" {
   expected = """
     STEP  TICK  CHANGE: EVENT
        1     0  x: coordinator begins, forces [initiation]
@@ -130,12 +118,10 @@ test "a system that loses its commit asks, and presumes the true outcome" with s
       13    30  x: c receives no-record, presumes commit, buffers [commit]
       14    35  x: c flushes its log and discards the records
     """
-  with_tool(() => {
-    expect run_command("run single --trace --crash c@7").stdout.cut_text("\n\n").0 == expected
-  })
+  expect printed(one_system, "--trace --crash c@7").cut_text("\n\n").0 == expected
 }
 
-test "an abort is repeated until a system that presumes commit acknowledges it" with scenarios {
+test "an abort is repeated until a system that presumes commit acknowledges it" {
   expected = """
     STEP  TICK  CHANGE: EVENT
        1     0  x: coordinator begins, forces [initiation]
@@ -157,35 +143,28 @@ test "an abort is repeated until a system that presumes commit acknowledges it" 
       16    29  x: coordinator receives acknowledgment from c, buffers [end]
       17    34  x: coordinator flushes its log and discards the records
     """
-  with_tool(() => {
-    expect run_command("run single --trace --crash c@3").stdout.cut_text("\n\n").0 == expected
-  })
+  expect printed(one_system, "--trace --crash c@3").cut_text("\n\n").0 == expected
 }
 
-test "a dead system holds up a commit record only if it would presume abort" with scenarios {
-  with_tool(() => {
-    expect run_command("run bureau --kill a@13").stdout
-      .contains("coordinator  commit      commit not acknowledged by a, who would presume abort")
-    output = run_command("run bureau --kill c@13").stdout
-    expect output.contains("c (down for good)")
-    expect output.ends_with(
-      "REASON\n  hire    c     prepared  it promised to commit if told, and doesn't know the outcome\n"
-    )
-  })
+test "a dead system holds up a commit record only if it would presume abort" {
+  expect printed(two_changes, "--kill a@13")
+    .contains("coordinator  commit      commit not acknowledged by a, who would presume abort")
+  output = printed(two_changes, "--kill c@13")
+  expect output.contains("c (down for good)")
+  expect output.ends_with(
+    "REASON\n  hire    c     prepared  it promised to commit if told, and doesn't know the outcome\n"
+  )
 }
 
-test "a system isn't blamed for an acknowledgment that the coordinator lost" with scenarios {
+test "a system isn't blamed for an acknowledgment that the coordinator lost" {
   // ledger's acknowledgment arrives in step 19, and the crash loses the end record.
   reason =
     "since the coordinator's crash, commit not acknowledged by ledger, who would presume abort"
-  with_tool(() => {
-    expect run_command("run payroll --kill ledger@19 --crash coordinator@19").stdout
-      .contains("coordinator  commit      {reason}\n")
-  })
+  expect printed(payroll, "--kill ledger@19 --crash coordinator@19")
+    .contains("coordinator  commit      {reason}\n")
 }
 
-test "a crashed node is reported down only if the run is stopped before it restarts"
-    with scenarios {
+test "a crashed node is reported down only if the run is stopped before it restarts" {
   // The run has 80 steps. bank has no record to recover, so its restart isn't one of them.
   (options, expected) = each(
     ("--crash bank@75", "bank"),
@@ -197,73 +176,52 @@ test "a crashed node is reported down only if the run is stopped before it resta
     ("--crash bank@76 --stop 80", "bank (down)"),
     ("--kill bank@76", "bank (down for good)"),
   )
-  with_tool(() => {
-    rows =
-      run_command("run payroll {options}").stdout.lines().map(line => line.words().list().join(" "))
-    expect rows.has("{expected} 2 0")
-  })
+  rows = squeezed_rows(printed(payroll, options))
+  expect rows.has("{expected} 2 0")
 }
 
-test "each kind of random fault changes the run, and a seed repeats it" with scenarios {
-  arguments = "run bureau --trace --{each("lose", "delay", "duplicate", "crash-rate")} 40"
-  with_tool(() => {
-    first = run_command(arguments)
-    expect first.stdout.ends_with("Records kept\n  none\n")
-    expect run_command(arguments) == first
-    expect run_command("{arguments} --seed 2") != first
-  })
+test "each kind of random fault changes the run, and a seed repeats it" {
+  arguments = "run scenario --trace --{each("lose", "delay", "duplicate", "crash-rate")} 40"
+  first = commits(two_changes, arguments)
+  expect first.stdout.ends_with("Records kept\n  none\n")
+  expect commits(two_changes, arguments) == first
+  expect commits(two_changes, "{arguments} --seed 2") != first
 }
 
-// The lines of a run's trace that have this phrase. There has to be one.
-fn traced(arguments: Str, phrase: Str) -> List<Text> {
-  output = run_command("run {arguments} --trace").stdout
-  lines = output.cut_text("\n\n").0.lines().filter(line => line.contains(phrase))
-  expect not lines.is_empty()
-  lines.map(line => Text(line))
+test "an acknowledgment that arrives just as the coordinator restarts counts" {
+  expect traced(one_system, "--delay 50 --seed 10 --crash coordinator@9", " 45  x: ")[..2] == [
+    "  10    45  x: coordinator recovers from its log",
+    "  11    45  x: coordinator receives acknowledgment from c, buffers [end]",
+  ]
 }
 
-test "an acknowledgment that arrives just as the coordinator restarts counts" with scenarios {
-  with_tool(() => {
-    expect traced("single --delay 50 --seed 10 --crash coordinator@9", " 45  x: ")[..2] == [
-      "  10    45  x: coordinator recovers from its log",
-      "  11    45  x: coordinator receives acknowledgment from c, buffers [end]",
-    ]
-  })
-}
-
-test "the changes begin --gap ticks apart" with scenarios {
+test "the changes begin --gap ticks apart" {
   (option, tick) = each(("", "20"), ("--gap 0", "0"), ("--gap 7", "7"))
-  with_tool(() => {
-    begins = traced("bureau {option}", "begins")
-    expect begins.size == 2
-    expect begins[0].words().get(1) == "0" and begins[1].words().get(1) == tick
-  })
+  begins = traced(two_changes, "{option}", "begins")
+  expect begins.size == 2
+  expect begins[0].words().get(1) == "0" and begins[1].words().get(1) == tick
 }
 
-test "a change that waits for the coordinator isn't overtaken by a later one" with scenarios {
-  with_tool(() => {
-    begins = traced("bureau --gap 25 --crash coordinator@0", "begins")
-    expect begins[0].contains("25  hire: ") and begins[1].contains("25  pay: ")
-  })
+test "a change that waits for the coordinator isn't overtaken by a later one" {
+  begins = traced(two_changes, "--gap 25 --crash coordinator@0", "begins")
+  expect begins[0].contains("25  hire: ") and begins[1].contains("25  pay: ")
 }
 
-test "each network option brings on its own fault, and no other" with scenarios {
-  with_tool(() => {
-    expect traced("single", " sends ").all(line => not line.contains(","))
-    expect traced("single --duplicate 100", " sends ")
-      .all(line => line.ends_with(", copies take 1 and 1 ticks"))
-    expect traced("single --delay 100", " sends ").all(line => line.contains(", takes "))
+test "each network option brings on its own fault, and no other" {
+  expect traced(one_system, "", " sends ").all(line => not line.contains(","))
+  expect traced(one_system, "--duplicate 100", " sends ")
+    .all(line => line.ends_with(", copies take 1 and 1 ticks"))
+  expect traced(one_system, "--delay 100", " sends ").all(line => line.contains(", takes "))
 
-    faulty = traced("payroll --lose 50", " sends ").filter(line => line.contains(","))
-    expect not faulty.is_empty() and faulty.all(line => line.ends_with(", lost"))
-  })
+  faulty = traced(payroll, "--lose 50", " sends ").filter(line => line.contains(","))
+  expect not faulty.is_empty() and faulty.all(line => line.ends_with(", lost"))
 }
 
 // At a rate of 100, the trace has a crash after each step in a change's first 10 ticks, and no
 // other random one.
-fn expect_a_crash_after_each_early_step(arguments: Str, planned_count: Int = 0) {
+fn expect_a_crash_after_each_early_step(text: Str, options: Str, planned_count: Int = 0) {
   var began = Map<Text, Int>(), early_count = 0, crash_count = 0
-  for line in traced("{arguments} --crash-rate 100", "")[1..] {
+  for line in traced(text, "{options} --crash-rate 100")[1..] {
     if line.contains("***") {
       crash_count += 1
       continue
@@ -278,60 +236,52 @@ fn expect_a_crash_after_each_early_step(arguments: Str, planned_count: Int = 0) 
   expect crash_count == early_count + planned_count
 }
 
-test "--crash-rate can crash any node, after any step in a change's first 10 ticks" with scenarios {
-  with_tool(() => {
-    expect_a_crash_after_each_early_step("payroll")
-    crashes = traced("payroll --crash-rate 100", "***")
-    for node in ["coordinator", "ledger", "bank", "pensions", "tax-codes"] {
-      expect crashes.any(line => line.ends_with("*** {node} crashes ***"))
-    }
-  })
+test "--crash-rate can crash any node, after any step in a change's first 10 ticks" {
+  expect_a_crash_after_each_early_step(payroll, "")
+  crashes = traced(payroll, "--crash-rate 100", "***")
+  for node in ["coordinator", "ledger", "bank", "pensions", "tax-codes"] {
+    expect crashes.any(line => line.ends_with("*** {node} crashes ***"))
+  }
 }
 
-test "--help says that --crash-rate spares some steps" with scenarios {
-  with_tool(() => {
-    expect run_command("run --help").stdout
-      .lines()
-      .any(line => line.contains("--crash-rate") and line.contains("spared"))
-  })
+test "--help says that --crash-rate spares some steps" {
+  expect commits("", "run --help").stdout
+    .lines()
+    .any(line => line.contains("--crash-rate") and line.contains("spared"))
 }
 
-test "--crash-rate adds to the crashes that were asked for" with scenarios {
-  with_tool(() => {
-    expect traced("payroll --kill bank@1 --crash-rate 50", "*** bank crashes for good ***").size
-      == 1
-  })
+test "--crash-rate adds to the crashes that were asked for" {
+  expect traced(payroll, "--kill bank@1 --crash-rate 50", "*** bank crashes for good ***").size == 1
 }
 
-test "--crash-rate covers the extra steps of a bad network" with scenarios {
-  with_tool(() => {
-    expect_a_crash_after_each_early_step("bureau --duplicate 100")
-  })
+test "--crash-rate covers the extra steps of a bad network" {
+  expect_a_crash_after_each_early_step(two_changes, "--duplicate 100")
 }
 
-test "a node's name may have an @" with scenarios {
-  with_tool(() => {
-    expect traced("at-sign --crash c@hq@3", "*** c@hq crashes ***").size == 1
-  })
+test "a node's name may have an @" {
+  expect traced(
+    "system c@hq presumes-commit\nchange x c@hq",
+    "--crash c@hq@3",
+    "*** c@hq crashes ***",
+  ).size == 1
 }
 
-test "a node's name may have a +" with scenarios {
-  with_tool(() => {
-    expect traced("plus-sign --crash c+1@{each("3", "3+25")}", "recovers")
-      == ["  10    26  x: c+1 recovers from its log"]
-  })
+test "a node's name may have a +" {
+  expect traced(
+    "system c+1 presumes-commit\nchange x c+1",
+    "--crash c+1@{each("3", "3+25")}",
+    "recovers",
+  ) == ["  10    26  x: c+1 recovers from its log"]
 }
 
-test "a step can't have a sign" with scenarios {
+test "a step can't have a sign" {
   crash = "ledger@{each("+5", "+3", "+3+25", "+0", "-0", "-0+5")}"
   stderr = "commits: expected NODE@STEP, as in coordinator@12, and not {crash}\n"
-  with_tool(() => {
-    expect run_command("run payroll --trace --{each("crash", "kill")} {crash}")
-      == CommandResult { exit_code: 2, stderr }
-  })
+  expect commits(payroll, "run scenario --trace --{each("crash", "kill")} {crash}")
+    == CommandResult { exit_code: 2, stderr }
 }
 
-test "an outage lasts as long as it says, and the later of two restarts wins" with scenarios {
+test "an outage lasts as long as it says, and the later of two restarts wins" {
   // c prepares in step 3, at tick 1. If it's still down, step 4 is a timeout at tick 10.
   (options, tick) = each(
     ("c@3", "26"),
@@ -343,45 +293,34 @@ test "an outage lasts as long as it says, and the later of two restarts wins" wi
     ("c@3+12 --crash c@4+5", "15"),
     ("c@3 --crash c@4+100", "110"),
   )
-  with_tool(() => {
-    expect traced("single --crash {options}", "recovers").map(line => line.words().get(1)) == [tick]
-    expect traced("single --crash {options}", "***")[0] == "            *** c crashes ***"
-  })
+  expect traced(one_system, "--crash {options}", "recovers").map(line => line.words().get(1))
+    == [tick]
+  expect traced(one_system, "--crash {options}", "***")[0] == "            *** c crashes ***"
 }
 
-test "an outage may last a million ticks" with scenarios {
-  with_tool(() => {
-    expect traced("single --crash coordinator@0+1000000", "begins")[0].contains(" 1000000  x: ")
-  })
+test "an outage may last a million ticks" {
+  expect traced(one_system, "--crash coordinator@0+1000000", "begins")[0].contains(" 1000000  x: ")
 }
 
-test "an outage's length has to be a number in range" with scenarios {
+test "an outage's length has to be a number in range" {
   length = each("", "0", "1000001", "99999999999999999999", "-5", "+5", "5+5", "1.5", "x")
   stderr = "commits: expected an outage of +1 to +1000000 ticks, and not +{length}\n"
-  with_tool(() => {
-    expect run_command("run bureau --trace --crash a@3+{length}")
-      == CommandResult { exit_code: 2, stderr }
-  })
+  expect commits(two_changes, "run scenario --trace --crash a@3+{length}")
+    == CommandResult { exit_code: 2, stderr }
 }
 
-test "a later --crash doesn't undo a --kill" with scenarios {
-  with_tool(() => {
-    expect run_command("run bureau --kill a@13 --crash a@14")
-      == run_command("run bureau --kill a@13")
-  })
+test "a later --crash doesn't undo a --kill" {
+  expect commits(two_changes, "run scenario --kill a@13 --crash a@14")
+    == commits(two_changes, "run scenario --kill a@13")
 }
 
-test "the trace shows a crash that comes before the run" with scenarios {
-  with_tool(() => {
-    expect run_command("run single --trace --kill c@0").stdout.lines()[1]
-      == "            *** c crashes for good ***"
-  })
+test "the trace shows a crash that comes before the run" {
+  expect printed(one_system, "--trace --kill c@0").lines()[1]
+    == "            *** c crashes for good ***"
 }
 
-test "the trace doesn't show a killed node crashing again" with scenarios {
-  with_tool(() => {
-    expect traced("single --kill c@1 --crash c@2", "***").size == 1
-  })
+test "the trace doesn't show a killed node crashing again" {
+  expect traced(one_system, "--kill c@1 --crash c@2", "***").size == 1
 }
 
 type NodeIndex = Int where 0 <= it < 4
@@ -389,7 +328,7 @@ type EarlyStep = Int where 0 <= it <= 4
 
 test "the trace shows just the crashes that happen, each after its step" (
   drawn: List<(EarlyStep, Bool, NodeIndex)>,
-) with scenarios {
+) {
   var options = "", planned = List<(Int, Text)>(), killed = Set<Text>()
   for (step, is_kill, index) in drawn.sorted() {
     node = ["coordinator", "a", "c", "r"][index]
@@ -399,27 +338,23 @@ test "the trace shows just the crashes that happen, each after its step" (
     if is_kill { killed.add(node) }
   }
 
-  with_tool(() => {
-    var reached = 0, shown = List<(Int, Text)>()
-    for line in traced("bureau{options}", "")[1..] {
-      if line.contains("***") { shown.push((reached, Text(line.trim()))) } else { reached += 1 }
-    }
+  var reached = 0, shown = List<(Int, Text)>()
+  for line in traced(two_changes, "{options}")[1..] {
+    if line.contains("***") { shown.push((reached, Text(line.trim()))) } else { reached += 1 }
+  }
 
-    expect shown == planned.filter(crash => crash.0 <= reached)
-  })
+  expect shown == planned.filter(crash => crash.0 <= reached)
 }
 
-test "the seed is 1 unless another is given" with scenarios {
-  with_tool(() => {
-    expect traced("bureau --delay 100", "") == traced("bureau --delay 100 --seed 1", "")
-  })
+test "the seed is 1 unless another is given" {
+  expect traced(two_changes, "--delay 100") == traced(two_changes, "--delay 100 --seed 1")
 }
 
-test "a network that loses everything is refused" with scenarios {
-  with_tool(() => { expect run_command("run bureau --lose 100").exit_code == 2 })
+test "a network that loses everything is refused" {
+  expect commits(two_changes, "run scenario --lose 100").exit_code == 2
 }
 
-test "a sweep counts how each change ends" with scenarios {
+test "a sweep counts how each change ends" {
   // Of nine steps, the coordinator decides in the fifth. c has voted after the fourth, and has to
   // ask if it crashes between then and its flush in the ninth, or if the coordinator crashes
   // between deciding and telling it.
@@ -431,36 +366,28 @@ test "a sweep counts how each change ends" with scenarios {
     Records left when those runs ended: 0
 
     """
-  with_tool(() => {
-    expect run_command("sweep single") == CommandResult { stdout: expected }
-  })
+  expect commits(one_system, "sweep scenario") == CommandResult { stdout: expected }
 }
 
-test "a sweep uses its --depth and --gap" with scenarios {
+test "a sweep uses its --depth and --gap" {
   (options, gap, depth) =
     each(("", 20, 1), ("--depth 0", 20, 0), ("--depth 2", 20, 2), ("--gap 0", 0, 1))
-  expected = Sweep.of(scenario.parse(bureau), Conditions { gap: u32(gap) }, depth).summarize()
-  with_tool(() => {
-    expect run_command("sweep bureau {options}").stdout == expected
-  })
+  expected = Sweep.of(scenario.parse(two_changes), Conditions { gap: u32(gap) }, depth).summarize()
+  expect commits(two_changes, "sweep scenario {options}").stdout == expected
 }
 
-test "a log's limit has to be a number, and at least 1" with scenarios {
-  command = each("run bureau --trace", "sweep bureau")
-  with_tool(() => {
-    result = run_command("{command} --log-limit {each("0", "-1", "1.5", "many", "")}")
-    expect result.exit_code == 2 and result.stdout == "" and result.stderr.contains("--log-limit")
-  })
+test "a log's limit has to be a number, and at least 1" {
+  command = each("run scenario --trace", "sweep scenario")
+  result = commits(two_changes, "{command} --log-limit {each("0", "-1", "1.5", "many", "")}")
+  expect result.exit_code == 2 and result.stdout == "" and result.stderr.contains("--log-limit")
 }
 
-test "--crash-rate covers the steps of a run whose log fills" with scenarios {
-  options = "payroll --crash bank@28+100 --log-limit 1"
-  with_tool(() => {
-    expect_a_crash_after_each_early_step(options, planned_count: 1)
-  })
+test "--crash-rate covers the steps of a run whose log fills" {
+  options = "--crash bank@28+100 --log-limit 1"
+  expect_a_crash_after_each_early_step(payroll, options, planned_count: 1)
 }
 
-test "a sweep keeps to its --log-limit" with scenarios {
+test "a sweep keeps to its --log-limit" {
   expected = """
     Outcomes of 85 runs
       CHANGE     COMMITTED  ABORTED  COMMITS PRESUMED  ABORTS PRESUMED
@@ -471,12 +398,11 @@ test "a sweep keeps to its --log-limit" with scenarios {
     Records left when those runs ended: 0
 
     """
-  with_tool(() => {
-    expect run_command("sweep queue --gap 0 --log-limit 1") == CommandResult { stdout: expected }
-  })
+  expect commits(queue, "sweep scenario --gap 0 --log-limit 1")
+    == CommandResult { stdout: expected }
 }
 
-test "the log's report needs no limit" with scenarios {
+test "the log's report needs no limit" {
   expected = """
     Outcomes after 80 steps
       CHANGE     OUTCOME    COORDINATOR FORCED  SYSTEMS
@@ -510,13 +436,11 @@ test "the log's report needs no limit" with scenarios {
     Changes not begun: 0
 
     """
-  with_tool(() => {
-    expect run_command("run payroll --log-report") == CommandResult { stdout: expected }
-  })
+  expect commits(payroll, "run scenario --log-report") == CommandResult { stdout: expected }
 }
 
-test "an outage ties up a place until the system is back" with scenarios {
-  arguments = "run payroll --crash bank@28+100 --log-report"
+test "an outage ties up a place until the system is back" {
+  arguments = "run scenario --crash bank@28+100 --log-report"
   expected = """
     Outcomes after 116 steps
       CHANGE     OUTCOME    COORDINATOR FORCED  SYSTEMS
@@ -550,13 +474,11 @@ test "an outage ties up a place until the system is back" with scenarios {
     Changes not begun: 0
 
     """
-  with_tool(() => {
-    expect run_command(arguments) == CommandResult { stdout: expected }
-  })
+  expect commits(payroll, arguments) == CommandResult { stdout: expected }
 }
 
-test "a full log holds up every later change, even a reader" with scenarios {
-  arguments = "run payroll --crash bank@28+100 --log-limit 1 --log-report"
+test "a full log holds up every later change, even a reader" {
+  arguments = "run scenario --crash bank@28+100 --log-limit 1 --log-report"
   expected = """
     Outcomes after 117 steps
       CHANGE     OUTCOME    COORDINATOR FORCED  SYSTEMS
@@ -590,13 +512,11 @@ test "a full log holds up every later change, even a reader" with scenarios {
     Changes not begun: 0
 
     """
-  with_tool(() => {
-    expect run_command(arguments) == CommandResult { stdout: expected }
-  })
+  expect commits(payroll, arguments) == CommandResult { stdout: expected }
 }
 
-test "a log that's full for good leaves changes not begun" with scenarios {
-  arguments = "run payroll --kill ledger@13 --log-limit 1 --log-report"
+test "a log that's full for good leaves changes not begun" {
+  arguments = "run scenario --kill ledger@13 --log-limit 1 --log-report"
   expected = """
     Outcomes after 18 steps
       CHANGE     OUTCOME    COORDINATOR FORCED  SYSTEMS
@@ -633,13 +553,11 @@ test "a log that's full for good leaves changes not begun" with scenarios {
     Changes not begun: 4
 
     """
-  with_tool(() => {
-    expect run_command(arguments) == CommandResult { stdout: expected }
-  })
+  expect commits(payroll, arguments) == CommandResult { stdout: expected }
 }
 
-test "a freed place is taken on the next tick, and waiting takes no steps" with scenarios {
-  arguments = "run queue --trace --gap 0 --log-limit 1 --log-report"
+test "a freed place is taken on the next tick, and waiting takes no steps" {
+  arguments = "run scenario --trace --gap 0 --log-limit 1 --log-report"
   expected = """
     STEP  TICK  CHANGE: EVENT
        1     0  pay-bo: coordinator begins
@@ -691,13 +609,17 @@ test "a freed place is taken on the next tick, and waiting takes no steps" with 
     Changes not begun: 0
 
     """
-  with_tool(() => {
-    expect run_command(arguments) == CommandResult { stdout: expected }
-  })
+  expect commits(queue, arguments) == CommandResult { stdout: expected }
 }
 
-test "a stopped run shows the log as a coordinator's outage left it" with scenarios {
-  arguments = "run wages --trace --gap 4 --crash coordinator@12+40 --crash coordinator@13+3"
+test "a stopped run shows the log as a coordinator's outage left it" {
+  wages = """
+    system ledger presumes-abort
+    change pay-bo ledger
+    change pay-di ledger
+    change pay-flo ledger
+    """
+  arguments = "run scenario --trace --gap 4 --crash coordinator@12+40 --crash coordinator@13+3"
     + " --stop 22 --log-limit 2 --log-report"
   expected = """
     STEP  TICK  CHANGE: EVENT
@@ -753,12 +675,10 @@ test "a stopped run shows the log as a coordinator's outage left it" with scenar
     Changes not begun: 0
 
     """
-  with_tool(() => {
-    expect run_command(arguments) == CommandResult { stdout: expected }
-  })
+  expect commits(wages, arguments) == CommandResult { stdout: expected }
 }
 
-test "an empty scenario's log has no rows" with scenarios {
+test "an empty scenario's log has no rows" {
   expected = """
     Coordinator's log
       none
@@ -768,12 +688,10 @@ test "an empty scenario's log has no rows" with scenarios {
     Changes not begun: 0
 
     """
-  with_tool(() => {
-    expect run_command("run empty --log-report").stdout.ends_with("  none\n\n{expected}")
-  })
+  expect printed("", "--log-report").ends_with("  none\n\n{expected}")
 }
 
-test "the last system awaited is the one that ended the last wait" with scenarios {
+test "the last system awaited is the one that ended the last wait" {
   // Both acknowledge pay-bo by step 38, with bank last. ledger is last after the crashes, and a
   // repeat of either acknowledgment ends no wait.
   (options, row) = each(
@@ -782,27 +700,19 @@ test "the last system awaited is the one that ended the last wait" with scenario
     ("--duplicate 100", "29 bank"),
     ("--crash coordinator@38+1 --crash ledger@38+5", "42 ledger"),
   )
-  with_tool(() => {
-    rows = run_command("run payroll --log-report {options}").stdout
-      .lines()
-      .map(line => line.words().list().join(" "))
-    expect rows.has("pay-bo 20 20 {row}")
-  })
+  rows = squeezed_rows(printed(payroll, "--log-report {options}"))
+  expect rows.has("pay-bo 20 20 {row}")
 }
 
-// Runs a command on a scenario called bureau, which has three systems and these changes.
-fn expect_output(changes: Str, arguments: Str, expected: Str) {
-  text = "system ledger presumes-abort\nsystem pensions presumes-commit\n"
+fn across_three_systems(changes: Str) -> Text {
+  "system ledger presumes-abort\nsystem pensions presumes-commit\n"
     + "system tax-codes read-only\n{changes}"
-  scenarios.run(main, autostart: false, files: [("bureau", text.bytes)], () => {
-    expect run_command(arguments) == CommandResult { stdout: Text(expected) }
-  })
 }
 
 const hire_and_pay = "change hire-ada ledger pensions\nchange pay-bo ledger"
 
-test "a full log closes out a finished change, and the next begins a tick later" with scenarios {
-  arguments = "run bureau --trace --gap 6 --log-limit 1 --make-room --log-report"
+test "a full log closes out a finished change, and the next begins a tick later" {
+  arguments = "run scenario --trace --gap 6 --log-limit 1 --make-room --log-report"
   expected = """
     STEP  TICK  CHANGE: EVENT
        1     0  hire-ada: coordinator begins, forces [initiation]
@@ -858,10 +768,11 @@ test "a full log closes out a finished change, and the next begins a tick later"
     Changes not begun: 0
 
     """
-  expect_output(hire_and_pay, arguments, expected)
+  expect commits(across_three_systems(hire_and_pay), arguments)
+    == CommandResult { stdout: expected }
 }
 
-test "an abort is closed out too, but never for a reader" with scenarios {
+test "an abort is closed out too, but never for a reader" {
   changes = """
     change hire-ada ledger pensions
     refuse hire-ada ledger
@@ -869,7 +780,7 @@ test "an abort is closed out too, but never for a reader" with scenarios {
     change pay-bo ledger
     change check-fay tax-codes
     """
-  arguments = "run bureau --gap 3 --log-limit 1 --make-room --log-report"
+  arguments = "run scenario --gap 3 --log-limit 1 --make-room --log-report"
   expected = """
     Outcomes after 36 steps
       CHANGE     OUTCOME    COORDINATOR FORCED  SYSTEMS
@@ -900,16 +811,16 @@ test "an abort is closed out too, but never for a reader" with scenarios {
     Changes not begun: 0
 
     """
-  expect_output(changes, arguments, expected)
+  expect commits(across_three_systems(changes), arguments) == CommandResult { stdout: expected }
 }
 
-test "the longest holder is closed out, though another ended first" with scenarios {
+test "the longest holder is closed out, though another ended first" {
   changes = """
     change hire-ada ledger pensions
     change pay-bo pensions
     change enroll-cy ledger
     """
-  arguments = "run bureau --gap 7 --crash ledger@8+8 --log-limit 2 --make-room --log-report"
+  arguments = "run scenario --gap 7 --crash ledger@8+8 --log-limit 2 --make-room --log-report"
   expected = """
     Outcomes after 46 steps
       CHANGE     OUTCOME    COORDINATOR FORCED       SYSTEMS
@@ -938,11 +849,11 @@ test "the longest holder is closed out, though another ended first" with scenari
     Changes not begun: 0
 
     """
-  expect_output(changes, arguments, expected)
+  expect commits(across_three_systems(changes), arguments) == CommandResult { stdout: expected }
 }
 
-test "a change is closed out even in the tick of its flush" with scenarios {
-  arguments = "run bureau --gap 9 --log-limit 1 --make-room --log-report"
+test "a change is closed out even in the tick of its flush" {
+  arguments = "run scenario --gap 9 --log-limit 1 --make-room --log-report"
   expected = """
     Outcomes after 27 steps
       CHANGE    OUTCOME    COORDINATOR FORCED       SYSTEMS
@@ -969,12 +880,13 @@ test "a change is closed out even in the tick of its flush" with scenarios {
     Changes not begun: 0
 
     """
-  expect_output(hire_and_pay, arguments, expected)
+  expect commits(across_three_systems(hire_and_pay), arguments)
+    == CommandResult { stdout: expected }
 }
 
-test "a change that was closed out doesn't come back after a crash" with scenarios {
+test "a change that was closed out doesn't come back after a crash" {
   arguments =
-    "run bureau --trace --gap 6 --crash coordinator@16 --log-limit 1 --make-room --log-report"
+    "run scenario --trace --gap 6 --crash coordinator@16 --log-limit 1 --make-room --log-report"
   expected = """
     STEP  TICK  CHANGE: EVENT
        1     0  hire-ada: coordinator begins, forces [initiation]
@@ -1031,17 +943,18 @@ test "a change that was closed out doesn't come back after a crash" with scenari
     Changes not begun: 0
 
     """
-  expect_output(hire_and_pay, arguments, expected)
+  expect commits(across_three_systems(hire_and_pay), arguments)
+    == CommandResult { stdout: expected }
 }
 
-test "an end record that a crash lost still counts as lazy" with scenarios {
+test "an end record that a crash lost still counts as lazy" {
   changes = """
     change hire-ada pensions
     change pay-bo pensions
     change enroll-cy ledger
     change retire-di ledger
     """
-  arguments = "run bureau --gap 3 --crash coordinator@13 --log-limit 2 --make-room --log-report"
+  arguments = "run scenario --gap 3 --crash coordinator@13 --log-limit 2 --make-room --log-report"
   expected = """
     Outcomes after 40 steps
       CHANGE     OUTCOME    COORDINATOR FORCED       SYSTEMS
@@ -1072,11 +985,11 @@ test "an end record that a crash lost still counts as lazy" with scenarios {
     Changes not begun: 0
 
     """
-  expect_output(changes, arguments, expected)
+  expect commits(across_three_systems(changes), arguments) == CommandResult { stdout: expected }
 }
 
-test "--make-room does nothing without a limit" with scenarios {
-  arguments = "run bureau --gap 6 --make-room --log-report"
+test "--make-room does nothing without a limit" {
+  arguments = "run scenario --gap 6 --make-room --log-report"
   expected = """
     Outcomes after 27 steps
       CHANGE    OUTCOME    COORDINATOR FORCED  SYSTEMS
@@ -1103,42 +1016,37 @@ test "--make-room does nothing without a limit" with scenarios {
     Changes not begun: 0
 
     """
-  expect_output(hire_and_pay, arguments, expected)
+  expect commits(across_three_systems(hire_and_pay), arguments)
+    == CommandResult { stdout: expected }
 }
 
-test "a sweep makes room if it's told to" with scenarios {
+test "a sweep makes room if it's told to" {
   changes = scenario.parse(payroll)
   expected =
     Sweep.of(changes, Conditions { gap: 0, log_limit: 1, makes_room: true }, depth: 1).summarize()
-  with_tool(() => {
-    expect run_command("sweep payroll --gap 0 --log-limit 1 --make-room").stdout == expected
-    expect run_command("sweep payroll --gap 0 --log-limit 1").stdout != expected
-    expect run_command("sweep payroll --gap 0 --make-room") == run_command("sweep payroll --gap 0")
-  })
+  expect commits(payroll, "sweep scenario --gap 0 --log-limit 1 --make-room").stdout == expected
+  expect commits(payroll, "sweep scenario --gap 0 --log-limit 1").stdout != expected
+  expect commits(payroll, "sweep scenario --gap 0 --make-room")
+    == commits(payroll, "sweep scenario --gap 0")
 }
 
-test "--make-room doesn't change the random crashes of a run in which nothing waits"
-    with scenarios {
+test "--make-room doesn't change the random crashes of a run in which nothing waits" {
   // Without the crashes, a change would wait, and making room for it would change the run's length.
   arguments =
-    "run payroll --trace --gap 7 --seed 0 --lose 10 --crash-rate 10 --log-limit 2 --log-report"
-  with_tool(() => {
-    plain = run_command(arguments)
-    expect plain.stdout.ends_with("Longest wait to begin: 0\nChanges not begun: 0\n")
-    expect run_command("{arguments} --make-room") == plain
-  })
+    "run scenario --trace --gap 7 --seed 0 --lose 10 --crash-rate 10 --log-limit 2 --log-report"
+  plain = commits(payroll, arguments)
+  expect plain.stdout.ends_with("Longest wait to begin: 0\nChanges not begun: 0\n")
+  expect commits(payroll, "{arguments} --make-room") == plain
 }
 
-test "--crash-rate covers the steps of a run that makes room" with scenarios {
-  options = "payroll --gap 0 --delay 30 --seed 2 --log-limit 1"
-  with_tool(() => {
-    expect traced("{options} --crash-rate 100", "")
-      != traced("{options} --make-room --crash-rate 100", "")
-    expect_a_crash_after_each_early_step("{options} --make-room")
-  })
+test "--crash-rate covers the steps of a run that makes room" {
+  options = "--gap 0 --delay 30 --seed 2 --log-limit 1"
+  expect traced(payroll, "{options} --crash-rate 100")
+    != traced(payroll, "{options} --make-room --crash-rate 100")
+  expect_a_crash_after_each_early_step(payroll, "{options} --make-room")
 }
 
-test "making room saves the wait for a flush, but not for a system that's down" with scenarios {
+test "making room saves the wait for a flush, but not for a system that's down" {
   // These are README.md's examples: the coordinator's forced and lazy writes, and the longest wait.
   (options, writes, wait) = each(
     ("--gap 5", "6 4", 13),
@@ -1146,31 +1054,17 @@ test "making room saves the wait for a flush, but not for a system that's down" 
     ("--crash bank@28+100", "6 4", 88),
     ("--crash bank@28+100 --make-room", "8 2", 84),
   )
-  with_tool(() => {
-    rows = run_command("run payroll --log-limit 1 --log-report {options}").stdout
-      .lines()
-      .map(line => line.words().list().join(" "))
-    expect rows.has("coordinator {writes}") and rows.has("Longest wait to begin: {wait}")
-  })
+  rows = squeezed_rows(printed(payroll, "--log-limit 1 --log-report {options}"))
+  expect rows.has("coordinator {writes}") and rows.has("Longest wait to begin: {wait}")
 }
 
-// Runs a command on a scenario called bureau, which has just this text.
-fn expect_result(text: Str, arguments: Str, expected: CommandResult) {
-  scenarios.run(main, autostart: false, files: [("bureau", text.bytes)], () => {
-    expect run_command(arguments) == expected
-  })
-}
-
-test "the payroll runs the same with bare carriage returns as line ends" with scenarios {
+test "the payroll runs the same with bare carriage returns as line ends" {
   text = payroll.replace("\n", "\r")
-  files = [("payroll", payroll.bytes), ("bureau", text.bytes)]
-  scenarios.run(main, autostart: false, files: files, () => {
-    expect run_command("run bureau").stdout.starts_with("Outcomes after 80 steps\n")
-    expect run_command("run bureau") == run_command("run payroll")
-  })
+  expect printed(text).starts_with("Outcomes after 80 steps\n")
+  expect commits(text, "run scenario") == commits(payroll, "run scenario")
 }
 
-test "a file may mix its line ends, and each ends a comment" with scenarios {
+test "a file may mix its line ends, and each ends a comment" {
   text = "system ledger presumes-abort # books\r\nsystem pensions presumes-commit\r\r"
     + "change hire-ada ledger pensions # turned down\r"
     + "refuse hire-ada pensions\nchange pay-bo ledger"
@@ -1199,29 +1093,26 @@ test "a file may mix its line ends, and each ends a comment" with scenarios {
     Changes not begun: 0
 
     """
-  expect_result(text, "run bureau --log-report", CommandResult { stdout })
+  expect commits(text, "run scenario --log-report") == CommandResult { stdout }
 }
 
-test "an error's line number counts every kind of line end" with scenarios {
+test "an error's line number counts every kind of line end" {
   text = "# systems\r\nsystem ledger presumes-abort\r\r\n\n\rchange pay-bo ledger bank\r"
-  stderr = "commits: bureau:6: no system above is called bank\n"
-  expect_result(text, "run bureau", CommandResult { exit_code: 2, stderr })
+  stderr = "commits: scenario:6: no system above is called bank\n"
+  expect commits(text, "run scenario") == CommandResult { exit_code: 2, stderr }
 }
 
-test "a no-break space is refused, and doesn't join two names" with scenarios {
+test "a no-break space is refused, and doesn't join two names" {
   (lines, number, code) = each(
     ("system bank presumes-abort\nchange pay-bo\u{a0}ledger bank", 3, "U+00A0"),
     ("system tax\u{202f}codes read-only\nchange pay-bo ledger", 2, "U+202F"),
   )
-  stderr = "commits: bureau:{number}: only a comment can hold {code}, a space that isn't ASCII\n"
-  expect_result(
-    "system ledger presumes-abort\n{lines}\n",
-    "{each("run", "sweep")} bureau",
-    CommandResult { exit_code: 2, stderr },
-  )
+  stderr = "commits: scenario:{number}: only a comment can hold {code}, a space that isn't ASCII\n"
+  expect commits("system ledger presumes-abort\n{lines}\n", "{each("run", "sweep")} scenario")
+    == CommandResult { exit_code: 2, stderr }
 }
 
-test "a comment may hold any space, and a name any letter" with scenarios {
+test "a comment may hold any space, and a name any letter" {
   text = "system ledger presumes-abort # pasted\u{a0}from\u{2003}a memo\n"
     + "system bank\tpresumes-abort\nchange pay-zoë\tledger bank\n"
   stdout = """
@@ -1239,7 +1130,7 @@ test "a comment may hold any space, and a name any letter" with scenarios {
       none
 
     """
-  expect_result(text, "run bureau", CommandResult { stdout })
+  expect commits(text, "run scenario") == CommandResult { stdout }
 }
 
 fn most_held(summary: Str) -> Limit {
@@ -1247,16 +1138,14 @@ fn most_held(summary: Str) -> Limit {
   rest.cut('\n').0.to_int() else panic("that's a number")
 }
 
-test "a limit as high as the most places held doesn't change the random crashes" with scenarios {
-  arguments = "run payroll --gap 3 --lose 10 --crash-rate 10 --seed 2 --log-report"
-  with_tool(() => {
-    endless = run_command(arguments)
-    expect run_command("{arguments} --log-limit {most_held(endless.stdout)}") == endless
-  })
+test "a limit as high as the most places held doesn't change the random crashes" {
+  arguments = "run scenario --gap 3 --lose 10 --crash-rate 10 --seed 2 --log-report"
+  endless = commits(payroll, arguments)
+  expect commits(payroll, "{arguments} --log-limit {most_held(endless.stdout)}") == endless
 }
 
 // The options that shape a run's random faults. Heavier losses only make a run longer.
-data RandomFaults {
+pub data RandomFaults {
   gap: u8,
   lose: LightLoss,
   delay: Percent,
@@ -1264,33 +1153,18 @@ data RandomFaults {
   crash_rate: Percent,
 }
 
-type LightLoss = Int where 0 <= it <= 30
+pub type LightLoss = Int where 0 <= it <= 30
 
-fn RandomFaults.options(self, seed: u64) -> RunOptions {
-  RunOptions {
-    trace: false,
-    crash: [],
-    kill: [],
-    stop: none,
-    gap: @gap,
-    log_limit: none,
-    make_room: false,
-    log_report: true,
-    lose: @lose,
-    delay: @delay,
-    duplicate: @duplicate,
-    crash_rate: @crash_rate,
-    seed,
-  }
+pub fn RandomFaults.options(self, seed: u64) -> Text {
+  "--gap {@gap} --lose {@lose} --delay {@delay} --duplicate {@duplicate}"
+    + " --crash-rate {@crash_rate} --seed {seed}"
 }
 
-fn expect_no_effect_of_an_ample_limit(options: RunOptions) {
-  employees = scenario.parse(payroll)
-  endless = run(employees, options)
-  log_limit = most_held(endless)
-  for make_room in [false, true] {
-    expect run(employees, RunOptions { ..options, log_limit, make_room }) == endless
-  }
+fn expect_no_effect_of_an_ample_limit(options: Str) {
+  endless = printed(payroll, "--log-report {options}")
+  limited = "--log-report {options} --log-limit {most_held(endless)}"
+  expect printed(payroll, limited) == endless
+  expect printed(payroll, "{limited} --make-room") == endless
 }
 
 test "a limit that no change waits for changes nothing, whatever the faults" (
@@ -1322,8 +1196,7 @@ test "a limit that no change waits for changes nothing, whatever the seed" {
   }
 }
 
-test "a run that's stopped before its first step reports at once" with scenarios {
-  changes = List.filled_by(500, at => "change e{at} ledger pensions\n").join("")
+test "a run that's stopped before its first step reports at once" {
   stdout = "Outcomes after 0 steps\n  CHANGE  OUTCOME    COORDINATOR FORCED  SYSTEMS\n"
     + List.filled_by(500, at => "  {"e{at}".pad_end(8)}not begun\n").join("")
     + """
@@ -1338,50 +1211,39 @@ test "a run that's stopped before its first step reports at once" with scenarios
         none
 
       """
-  expect_result(
-    "system ledger presumes-abort\nsystem pensions presumes-commit\n{changes}",
-    "run bureau --crash pensions@0+1000000 --stop 0 --crash-rate 1",
-    CommandResult { stdout },
-  )
+  arguments = "run scenario --crash pensions@0+1000000 --stop 0 --crash-rate 1"
+  expect commits(many_changes(500), arguments) == CommandResult { stdout }
 }
 
 test "a stopped run is the start of the whole run, whatever the faults" (
   faults: RandomFaults,
   seed: u64,
   stop: u8,
-) with scenarios {
-  arguments = "payroll --gap {faults.gap} --lose {faults.lose} --delay {faults.delay}"
-    + " --duplicate {faults.duplicate} --crash-rate {faults.crash_rate} --seed {seed}"
-  with_tool(() => {
-    whole = traced(arguments, "")
-    cut = whole.find_where(line => line.words().first() == "{Int(stop) + 1}") else whole.size
-    expect traced("{arguments} --stop {stop}", "") == whole[..cut]
-  })
-}
-
-// This many changes, each across a system that presumes abort and one that presumes commit.
-fn busy_bureau(change_count: Size) -> Scenario {
-  changes = List.filled_by(change_count, at => "change e{at} ledger pensions\n").join("")
-  scenario.parse("system ledger presumes-abort\nsystem pensions presumes-commit\n{changes}")
+) {
+  options = faults.options(seed)
+  whole = traced(payroll, options)
+  cut = whole.find_where(line => line.words().first() == "{Int(stop) + 1}") else whole.size
+  expect traced(payroll, "{options} --stop {stop}") == whole[..cut]
 }
 
 test "a higher crash rate commits fewer changes" {
   set_time_limit(120s)
-  employees = busy_bureau(1000)
-  commits = [0, 3, 5, 100].map(crash_rate => {
+  counts = [0, 3, 5, 100].map(crash_rate => {
     faults = RandomFaults { gap: 20, lose: 0, delay: 0, duplicate: 0, crash_rate }
-    run(employees, faults.options(seed: 1)).count("ledger committed, pensions committed")
+    printed(many_changes(1000), faults.options(seed: 1))
+      .count("ledger committed, pensions committed")
   })
 
-  expect 1000 == commits[0] > commits[1] > commits[2] > commits[3]
+  expect 1000 == counts[0] > counts[1] > counts[2] > counts[3]
 }
 
 // Whether a crash came right after each change's beginning.
-fn crashes_at_beginnings(scenario: Scenario, options: RunOptions) -> List<Bool> {
-  var simulator = Simulator(scenario, read_conditions(scenario, options)), hits = List<Bool>()
-  simulator.run(step => {
-    if step.action == :begin { hits.push(not step.crashes.is_empty()) }
-  })
+fn crashes_at_beginnings(text: Str, options: Str) -> List<Bool> {
+  var hits = List<Bool>(), is_after_beginning = false
+  for line in traced(text, options) {
+    if is_after_beginning { hits.push(line.contains("***")) }
+    is_after_beginning = line.contains(" begins")
+  }
 
   hits
 }
@@ -1393,16 +1255,18 @@ test "at a rate of 100, a crash follows every change's beginning, and the run en
   make_room: Bool,
 ) {
   set_time_limit(120s)
-  options = RunOptions { ..faults.options(seed), log_limit, make_room, crash_rate: 100 }
-  expect crashes_at_beginnings(busy_bureau(20), options) == List.filled(20, true)
+  options = RandomFaults { ..faults, crash_rate: 100 }.options(seed)
+    + (if log_limit is some(limit) { " --log-limit {limit}" } else { "" })
+    + (if make_room { " --make-room" } else { "" })
+  expect crashes_at_beginnings(many_changes(20), options) == List.filled(20, true)
 }
 
 test "the last changes meet the crash rate as much as the first" {
   set_time_limit(120s)
-  (gap, log_limit): (u8, Limit?) = each((20, none), (0, none), (5, 1))
+  (gap, log_option): (u8, Str) = each((20, ""), (0, ""), (5, "--log-limit 1"))
   faults = RandomFaults { gap, lose: 0, delay: 0, duplicate: 0, crash_rate: each(10, 50) }
   runs = List.filled_by(80, seed => {
-    crashes_at_beginnings(busy_bureau(100), RunOptions { ..faults.options(u64(seed)), log_limit })
+    crashes_at_beginnings(many_changes(100), "{faults.options(u64(seed))} {log_option}")
   })
 
   // Each quarter has 2,000 beginnings in all. The margin is four standard deviations.
@@ -1413,13 +1277,13 @@ test "the last changes meet the crash rate as much as the first" {
   }
 }
 
-test "a system that crashes as it commits asks once the coordinator has forgotten" with scenarios {
+test "a system that crashes as it commits asks once the coordinator has forgotten" {
   text = """
     system ledger presumes-abort
     system pensions presumes-commit
     change hire-ada ledger pensions
     """
-  arguments = "run bureau --trace --crash pensions@13"
+  arguments = "run scenario --trace --crash pensions@13"
   stdout = """
     STEP  TICK  CHANGE: EVENT
        1     0  hire-ada: coordinator begins, forces [initiation]
@@ -1460,16 +1324,16 @@ test "a system that crashes as it commits asks once the coordinator has forgotte
       none
 
     """
-  expect_result(text, arguments, CommandResult { stdout })
+  expect commits(text, arguments) == CommandResult { stdout }
 }
 
-test "a coordinator that crashes with no record leaves a system to presume abort" with scenarios {
+test "a coordinator that crashes with no record leaves a system to presume abort" {
   text = """
     system ledger presumes-abort
     system pensions presumes-commit
     change pay-bo ledger
     """
-  arguments = "run bureau --trace --crash coordinator@4"
+  arguments = "run scenario --trace --crash coordinator@4"
   stdout = """
     STEP  TICK  CHANGE: EVENT
        1     0  pay-bo: coordinator begins
@@ -1502,11 +1366,10 @@ test "a coordinator that crashes with no record leaves a system to presume abort
       none
 
     """
-  expect_result(text, arguments, CommandResult { stdout })
+  expect commits(text, arguments) == CommandResult { stdout }
 }
 
-test "a recovered coordinator sends all of one record's reminders before the next one's"
-    with scenarios {
+test "a recovered coordinator sends all of one record's reminders before the next one's" {
   text = """
     system ledger presumes-abort
     system bank presumes-abort
@@ -1515,7 +1378,7 @@ test "a recovered coordinator sends all of one record's reminders before the nex
     change pay-bo ledger bank
     change enroll-cy pensions benefits
     """
-  arguments = "run bureau --trace --gap 1 --crash coordinator@16+5 --log-report"
+  arguments = "run scenario --trace --gap 1 --crash coordinator@16+5 --log-report"
   stdout = """
     STEP  TICK  CHANGE: EVENT
        1     0  pay-bo: coordinator begins
@@ -1584,17 +1447,17 @@ test "a recovered coordinator sends all of one record's reminders before the nex
     Changes not begun: 0
 
     """
-  expect_result(text, arguments, CommandResult { stdout })
+  expect commits(text, arguments) == CommandResult { stdout }
 }
 
-test "a stopped run tells a record that awaits a flush from one that awaits a vote" with scenarios {
+test "a stopped run tells a record that awaits a flush from one that awaits a vote" {
   text = """
     system ledger presumes-abort
     system pensions presumes-commit
     change hire-ada ledger pensions
     change enroll-cy pensions
     """
-  arguments = "run bureau --gap 4 --stop 19"
+  arguments = "run scenario --gap 4 --stop 19"
   stdout = """
     Outcomes after 19 steps
       CHANGE     OUTCOME    COORDINATOR FORCED  SYSTEMS
@@ -1616,17 +1479,17 @@ test "a stopped run tells a record that awaits a flush from one that awaits a vo
       enroll-cy  pensions     prepared    it promised to commit if told, and doesn't know the outcome
 
     """
-  expect_result(text, arguments, CommandResult { stdout })
+  expect commits(text, arguments) == CommandResult { stdout }
 }
 
-test "a dead coordinator leaves its systems in doubt, and its places held" with scenarios {
+test "a dead coordinator leaves its systems in doubt, and its places held" {
   text = """
     system ledger presumes-abort
     system pensions presumes-commit
     change hire-ada ledger pensions
     change enroll-cy pensions
     """
-  arguments = "run bureau --gap 1 --kill coordinator@12 --log-report"
+  arguments = "run scenario --gap 1 --kill coordinator@12 --log-report"
   stdout = """
     Outcomes after 14 steps
       CHANGE     OUTCOME    COORDINATOR FORCED  SYSTEMS
@@ -1658,10 +1521,10 @@ test "a dead coordinator leaves its systems in doubt, and its places held" with 
     Changes not begun: 0
 
     """
-  expect_result(text, arguments, CommandResult { stdout })
+  expect commits(text, arguments) == CommandResult { stdout }
 }
 
-test "a sweep that makes room counts how each change ends" with scenarios {
+test "a sweep that makes room counts how each change ends" {
   text = """
     system ledger presumes-abort
     system pensions presumes-commit
@@ -1669,7 +1532,7 @@ test "a sweep that makes room counts how each change ends" with scenarios {
     change hire-ada ledger pensions tax-codes
     change pay-bo ledger tax-codes
     """
-  arguments = "sweep bureau --gap 0 --log-limit 1 --make-room"
+  arguments = "sweep scenario --gap 0 --log-limit 1 --make-room"
   stdout = """
     Outcomes of 141 runs
       CHANGE    COMMITTED  ABORTED  COMMITS PRESUMED  ABORTS PRESUMED
@@ -1679,10 +1542,10 @@ test "a sweep that makes room counts how each change ends" with scenarios {
     Records left when those runs ended: 0
 
     """
-  expect_result(text, arguments, CommandResult { stdout })
+  expect commits(text, arguments) == CommandResult { stdout }
 }
 
-test "a seed always draws the same faults and crashes" with scenarios {
+test "a seed always draws the same faults and crashes" {
   text = """
     system ledger presumes-abort
     system pensions presumes-commit
@@ -1690,7 +1553,7 @@ test "a seed always draws the same faults and crashes" with scenarios {
     change hire-ada ledger pensions tax-codes
     change pay-bo ledger tax-codes
     """
-  arguments = "run bureau --trace --lose 15 --delay 15 --duplicate 15"
+  arguments = "run scenario --trace --lose 15 --delay 15 --duplicate 15"
     + " --crash-rate 5 --seed 82 --gap 3 --log-report"
   stdout = """
     STEP  TICK  CHANGE: EVENT
@@ -1763,5 +1626,5 @@ test "a seed always draws the same faults and crashes" with scenarios {
     Changes not begun: 0
 
     """
-  expect_result(text, arguments, CommandResult { stdout })
+  expect commits(text, arguments) == CommandResult { stdout }
 }

@@ -1,3 +1,4 @@
+import ./helpers { squeezed_rows }
 import ./network { Faults }
 import ./places { Limit }
 import ./protocol { Outcome }
@@ -5,10 +6,10 @@ import ./samples { payroll }
 import ./simulator { Conditions }
 import ./scenario
 
-// The rows under one of a report's titles, each with single spaces between its words.
+// The rows under one of a report's titles.
 fn section(summary: Str, title: Str) -> List<Text> {
   body = summary.cut_text(title).1 else panic("no such section")
-  body.cut_text("\n\n").0.lines()[2..].map(line => line.words().list().join(" "))
+  squeezed_rows(body.cut_text("\n\n").0)[2..]
 }
 
 // Runs the payroll on a bad network with random crashes, and stops it partway.

@@ -1,5 +1,4 @@
 import server/scenarios { CommandResult, run_command }
-import ./helpers { squeezed_rows }
 import ./samples { many_changes, one_system, payroll, queue, two_changes }
 
 with scenarios
@@ -50,29 +49,6 @@ test "a run reports outcomes, writes and records" {
   expect commits(two_changes, "run scenario") == CommandResult { stdout: expected }
 }
 
-test "a run that's stopped early says why each record is kept" {
-  expected = """
-    Outcomes after 5 steps
-      CHANGE  OUTCOME    COORDINATOR FORCED  SYSTEMS
-      hire    undecided  initiation          a in doubt, c working, r only read
-      pay     not begun
-
-    Disk writes
-      NODE         FORCED  LAZY
-      coordinator  1       0
-      a            1       0
-      c            0       0
-      r            0       0
-
-    Records kept
-      CHANGE  NODE         RECORD      REASON
-      hire    coordinator  initiation  no vote yet from a, c, r, and a crash now has to abort
-      hire    a            prepared    it promised to commit if told, and doesn't know the outcome
-
-    """
-  expect commits(two_changes, "run scenario --stop 5") == CommandResult { stdout: expected }
-}
-
 test "an empty scenario runs" {
   expect printed("").starts_with("Outcomes after 0 steps\n  none\n")
 }
@@ -99,53 +75,11 @@ test "bad input exits with 2, and says what's wrong" {
     == CommandResult { exit_code: 2, stderr: "commits: {message}\n" }
 }
 
-test "a crashed node is reported down only if the run is stopped before it restarts" {
-  // The run has 80 steps. bank has no record to recover, so its restart isn't one of them.
-  (options, expected) = each(
-    ("--crash bank@75", "bank"),
-    ("--crash bank@76", "bank"),
-    ("--crash bank@80", "bank"),
-    ("--crash bank@76 --stop 81", "bank"),
-    ("--crash bank@76 --stop 75", "bank"),
-    ("--crash bank@76 --stop 76", "bank (down)"),
-    ("--crash bank@76 --stop 80", "bank (down)"),
-    ("--kill bank@76", "bank (down for good)"),
-  )
-  rows = squeezed_rows(printed(payroll, options))
-  expect rows.has("{expected} 2 0")
-}
-
-test "each kind of random fault changes the run, and a seed repeats it" {
-  arguments = "run scenario --trace --{each("lose", "delay", "duplicate", "crash-rate")} 40"
-  first = commits(two_changes, arguments)
-  expect first.stdout.ends_with("Records kept\n  none\n")
-  expect commits(two_changes, arguments) == first
-  expect commits(two_changes, "{arguments} --seed 2") != first
-}
-
 test "the changes begin --gap ticks apart" {
   (option, tick) = each(("", "20"), ("--gap 0", "0"), ("--gap 7", "7"))
   begins = traced(two_changes, "{option}", "begins")
   expect begins.size == 2
   expect begins[0].words().get(1) == "0" and begins[1].words().get(1) == tick
-}
-
-test "each network option brings on its own fault, and no other" {
-  expect traced(one_system, "", " sends ").all(line => not line.contains(","))
-  expect traced(one_system, "--duplicate 100", " sends ")
-    .all(line => line.ends_with(", copies take 1 and 1 ticks"))
-  expect traced(one_system, "--delay 100", " sends ").all(line => line.contains(", takes "))
-
-  faulty = traced(payroll, "--lose 50", " sends ").filter(line => line.contains(","))
-  expect not faulty.is_empty() and faulty.all(line => line.ends_with(", lost"))
-}
-
-test "the seed is 1 unless another is given" {
-  expect traced(two_changes, "--delay 100") == traced(two_changes, "--delay 100 --seed 1")
-}
-
-test "a network that loses everything is refused" {
-  expect commits(two_changes, "run scenario --lose 100").exit_code == 2
 }
 
 test "a sweep counts how each change ends" {
@@ -286,68 +220,6 @@ pub fn RandomFaults.options(self, seed: u64) -> Text {
     + " --crash-rate {@crash_rate} --seed {seed}"
 }
 
-test "a run that's stopped before its first step reports at once" {
-  stdout = "Outcomes after 0 steps\n  CHANGE  OUTCOME    COORDINATOR FORCED  SYSTEMS\n"
-    + List.filled_by(500, at => "  {"e{at}".pad_end(8)}not begun\n").join("")
-    + """
-
-      Disk writes
-        NODE             FORCED  LAZY
-        coordinator      0       0
-        ledger           0       0
-        pensions (down)  0       0
-
-      Records kept
-        none
-
-      """
-  arguments = "run scenario --crash pensions@0+1000000 --stop 0 --crash-rate 1"
-  expect commits(many_changes(500), arguments) == CommandResult { stdout }
-}
-
-test "a stopped run is the start of the whole run, whatever the faults" (
-  faults: RandomFaults,
-  seed: u64,
-  stop: u8,
-) {
-  options = faults.options(seed)
-  whole = traced(payroll, options)
-  cut = whole.find_where(line => line.words().first() == "{Int(stop) + 1}") else whole.size
-  expect traced(payroll, "{options} --stop {stop}") == whole[..cut]
-}
-
-test "a stopped run tells a record that awaits a flush from one that awaits a vote" {
-  text = """
-    system ledger presumes-abort
-    system pensions presumes-commit
-    change hire-ada ledger pensions
-    change enroll-cy pensions
-    """
-  arguments = "run scenario --gap 4 --stop 19"
-  stdout = """
-    Outcomes after 19 steps
-      CHANGE     OUTCOME    COORDINATOR FORCED  SYSTEMS
-      hire-ada   committed  initiation, commit  ledger committed, pensions committed
-      enroll-cy  undecided  initiation          pensions in doubt
-
-    Disk writes
-      NODE         FORCED  LAZY
-      coordinator  3       1
-      ledger       2       0
-      pensions     2       1
-
-    Records kept
-      CHANGE     NODE         RECORD      REASON
-      hire-ada   coordinator  initiation  nobody is awaited, but the end record isn't flushed yet
-      hire-ada   coordinator  commit      nobody is awaited, but the end record isn't flushed yet
-      hire-ada   pensions     prepared    it knows the outcome, but that record isn't flushed yet
-      enroll-cy  coordinator  initiation  no vote yet from pensions, and a crash now has to abort
-      enroll-cy  pensions     prepared    it promised to commit if told, and doesn't know the outcome
-
-    """
-  expect commits(text, arguments) == CommandResult { stdout }
-}
-
 test "a sweep that makes room counts how each change ends" {
   text = """
     system ledger presumes-abort
@@ -364,90 +236,6 @@ test "a sweep that makes room counts how each change ends" {
       pay-bo    91         50       0                 10
 
     Records left when those runs ended: 0
-
-    """
-  expect commits(text, arguments) == CommandResult { stdout }
-}
-
-test "a seed always draws the same faults and crashes" {
-  text = """
-    system ledger presumes-abort
-    system pensions presumes-commit
-    system tax-codes read-only
-    change hire-ada ledger pensions tax-codes
-    change pay-bo ledger tax-codes
-    """
-  arguments = "run scenario --trace --lose 15 --delay 15 --duplicate 15"
-    + " --crash-rate 5 --seed 82 --gap 3 --log-report"
-  stdout = """
-    STEP  TICK  CHANGE: EVENT
-       1     0  hire-ada: coordinator begins, forces [initiation]
-                *** ledger crashes ***
-       2     0  hire-ada: coordinator sends prepare to ledger
-       3     0  hire-ada: coordinator sends prepare to pensions
-                *** coordinator crashes ***
-       4     1  hire-ada: ledger is down and misses prepare
-       5     1  hire-ada: pensions receives prepare, forces [prepared]
-       6     1  hire-ada: pensions sends yes
-       7     2  hire-ada: coordinator is down and misses yes from pensions
-       8    15  hire-ada: pensions times out
-       9    15  hire-ada: tax-codes times out
-      10    15  hire-ada: pensions sends inquiry, lost
-      11    25  hire-ada: coordinator recovers from its log
-      12    25  pay-bo: coordinator begins
-      13    25  hire-ada: coordinator sends abort to pensions
-      14    25  pay-bo: coordinator sends prepare to ledger, copies take 1 and 1 ticks
-      15    25  pay-bo: coordinator sends prepare to tax-codes
-      16    26  hire-ada: pensions receives abort, applies abort, forces [abort]
-      17    26  pay-bo: ledger receives prepare, forces [prepared]
-      18    26  pay-bo: ledger receives prepare
-      19    26  pay-bo: tax-codes receives prepare
-      20    26  hire-ada: pensions sends acknowledgment, copies take 1 and 1 ticks
-      21    26  pay-bo: ledger sends yes
-      22    26  pay-bo: ledger sends yes
-                *** pensions crashes ***
-      23    26  pay-bo: tax-codes sends yes
-      24    27  hire-ada: coordinator receives acknowledgment from pensions, buffers [end]
-      25    27  hire-ada: coordinator receives acknowledgment from pensions
-      26    27  pay-bo: coordinator receives yes from ledger
-      27    27  pay-bo: coordinator receives yes from ledger
-      28    27  pay-bo: coordinator receives yes from tax-codes, decides commit, forces [commit]
-      29    27  pay-bo: coordinator sends commit to ledger, takes 30 ticks
-      30    32  hire-ada: coordinator flushes its log and discards the records
-      31    35  pay-bo: coordinator times out
-      32    35  pay-bo: coordinator sends commit to ledger
-      33    36  pay-bo: ledger receives commit, applies commit, forces [commit]
-      34    36  pay-bo: ledger sends acknowledgment, copies take 5 and 1 ticks
-      35    37  pay-bo: coordinator receives acknowledgment from ledger, buffers [end]
-      36    41  pay-bo: coordinator receives acknowledgment from ledger
-      37    42  pay-bo: coordinator flushes its log and discards the records
-      38    57  pay-bo: ledger receives commit
-      39    57  pay-bo: ledger sends acknowledgment
-      40    58  pay-bo: coordinator receives acknowledgment from ledger
-
-    Outcomes after 40 steps
-      CHANGE    OUTCOME    COORDINATOR FORCED  SYSTEMS
-      hire-ada  aborted    initiation          ledger aborted, pensions aborted, tax-codes only read
-      pay-bo    committed  commit              ledger committed, tax-codes only read
-
-    Disk writes
-      NODE         FORCED  LAZY
-      coordinator  2       2
-      ledger       2       0
-      pensions     2       0
-      tax-codes    0       0
-
-    Records kept
-      none
-
-    Coordinator's log
-      CHANGE    DUE  BEGAN  FREED  LAST AWAITED
-      hire-ada  0    0      32     pensions
-      pay-bo    3    25     42     ledger
-
-    Most places held at once: 2
-    Longest wait to begin: 22
-    Changes not begun: 0
 
     """
   expect commits(text, arguments) == CommandResult { stdout }

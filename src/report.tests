@@ -2,7 +2,7 @@ import ./helpers { squeezed_rows }
 import ./network { Faults }
 import ./places { Limit }
 import ./protocol { Outcome }
-import ./samples { payroll }
+import ./samples { SmallLimit, payroll }
 import ./simulator { Conditions }
 import ./scenario
 
@@ -126,8 +126,6 @@ fn last_to_acknowledge(steps: [Step]) -> Text? {
 
   heard.last()
 }
-
-type SmallLimit = Int where 1 <= it <= 4
 
 test "the log's report says when each change began and gave its place back" (
   seed: u64,

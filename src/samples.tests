@@ -3,6 +3,9 @@ import ./scenario { Scenario }
 
 pub const payroll: Str = embed "../examples/payroll.txt"
 
+// A limit for the payroll's log. It has four changes that need a place.
+pub type SmallLimit = Int where 1 <= it <= 4
+
 // One change, called x, across some of the systems a, c and r.
 pub fn one_change(members: Str = "a c r", refuser: Str? = none) -> Scenario {
   systems = "system a presumes-abort\nsystem c presumes-commit\nsystem r read-only"

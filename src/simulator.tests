@@ -1,12 +1,7 @@
+import ./helpers { finished }
 import ./protocol { Outcome, Record }
 import ./retention
-import ./samples { one_change, payroll }
-
-fn finished(scenario: Scenario, conditions: Conditions = Conditions {}) -> (Simulator, List<Step>) {
-  var simulator = Simulator(scenario, conditions), steps = List<Step>()
-  simulator.run(step => steps.push(step))
-  (simulator, steps)
-}
+import ./samples { SmallLimit, one_change, payroll }
 
 test "each mix costs only the forced writes and messages that it needs" {
   // The members, whether r refuses, the coordinator's and the systems' forces, and the messages.
@@ -377,57 +372,51 @@ fn expect_to_wait_only_for(killed: Set<Node>, transaction: Transaction) {
   }
 }
 
-type NodeIndex = Int where 0 <= it < 5
-type EarlyStep = Int where 0 <= it <= 100
+// Where a crash falls in a run of the payroll.
+data CrashPoint { node: PayrollNode, after_step: PayrollStep }
 
-fn payroll_crashes(drawn: [(NodeIndex, EarlyStep)], outage: Outage = usual_outage) -> List<Crash> {
-  nodes = scenario.parse(payroll).nodes()
-  drawn.map(((index, after_step)) => Crash { node: nodes[index], after_step, outage })
-}
+type PayrollNode = Int where 0 <= it < 5
+type PayrollStep = Int where 0 <= it <= 100
 
-test "the rules hold through any crashes" (drawn: List<(NodeIndex, EarlyStep)>, gap: u8) {
-  audit(scenario.parse(payroll), Conditions { gap, crashes: payroll_crashes(drawn) })
-}
-
-// Outages from one tick to several times the usual length. test/run.sh tries the longest.
+// From one tick to several times the usual length. The scripts in test/ try the longest.
 type ShortDowntime = Int where 1 <= it <= 120
 
-fn payroll_outages(drawn: [(NodeIndex, EarlyStep, ShortDowntime)]) -> List<Crash> {
-  nodes = scenario.parse(payroll).nodes()
-  drawn.map(((index, after_step, downtime)) => Crash {
-    node: nodes[index],
-    after_step,
-    outage: :lasting(downtime),
-  })
+fn CrashPoint.crash(self, outage: Outage = usual_outage) -> Crash {
+  Crash { node: scenario.parse(payroll).nodes()[@node], after_step: @after_step, outage }
+}
+
+fn outages(drawn: [(CrashPoint, ShortDowntime)]) -> List<Crash> {
+  drawn.map(((point, downtime)) => point.crash(:lasting(downtime)))
+}
+
+test "the rules hold through any crashes" (drawn: List<CrashPoint>, gap: u8) {
+  audit(scenario.parse(payroll), Conditions { gap, crashes: drawn.map(point => point.crash()) })
 }
 
 test "the rules hold through outages of any length" (
-  drawn: List<(NodeIndex, EarlyStep, ShortDowntime)>,
+  drawn: List<(CrashPoint, ShortDowntime)>,
   gap: u8,
 ) {
-  audit(scenario.parse(payroll), Conditions { gap, crashes: payroll_outages(drawn) })
+  audit(scenario.parse(payroll), Conditions { gap, crashes: outages(drawn) })
 }
 
 test "a run ends even if nodes never come back" (
-  drawn: List<(NodeIndex, EarlyStep)>,
-  killed: (NodeIndex, EarlyStep),
+  drawn: List<CrashPoint>,
+  killed: CrashPoint,
   gap: u8,
 ) {
-  crashes = payroll_crashes(drawn) + payroll_crashes([killed], outage: :for_good)
+  crashes = drawn.map(point => point.crash()) + [killed.crash(:for_good)]
   audit(scenario.parse(payroll), Conditions { gap, crashes })
 }
 
-// The payroll has four changes that need a place.
-type SmallLimit = Int where 1 <= it <= 4
-
 test "a full log only delays beginnings, through any outages and kills" (
-  drawn: List<(NodeIndex, EarlyStep, ShortDowntime)>,
-  killed: (NodeIndex, EarlyStep)?,
+  drawn: List<(CrashPoint, ShortDowntime)>,
+  killed: CrashPoint?,
   log_limit: SmallLimit,
   gap: u8,
 ) {
-  kills = if killed is some(kill) { payroll_crashes([kill], outage: :for_good) } else { [] }
-  crashes = payroll_outages(drawn) + kills
+  var crashes = outages(drawn)
+  if killed is some(point) { crashes.push(point.crash(:for_good)) }
   for makes_room in [false, true] {
     audit(scenario.parse(payroll), Conditions { gap, log_limit, makes_room, crashes })
   }
@@ -460,11 +449,11 @@ test "a full log's rules hold whichever step a short outage follows" {
 }
 
 test "a limit that's never reached changes nothing" (
-  drawn: List<(NodeIndex, EarlyStep, ShortDowntime)>,
+  drawn: List<(CrashPoint, ShortDowntime)>,
   gap: u8,
 ) {
   bureau = scenario.parse(payroll)
-  endless = Conditions { gap, crashes: payroll_outages(drawn) }
+  endless = Conditions { gap, crashes: outages(drawn) }
   (simulator, steps) = finished(bureau, endless)
   expect finished(bureau, Conditions {
     ..endless,
@@ -473,12 +462,12 @@ test "a limit that's never reached changes nothing" (
 }
 
 test "making room changes nothing if no change would wait for a place" (
-  drawn: List<(NodeIndex, EarlyStep, ShortDowntime)>,
+  drawn: List<(CrashPoint, ShortDowntime)>,
   log_limit: SmallLimit?,
   gap: u8,
 ) {
   bureau = scenario.parse(payroll)
-  endless = Conditions { gap, crashes: payroll_outages(drawn) }
+  endless = Conditions { gap, crashes: outages(drawn) }
   steps = finished(bureau, Conditions { ..endless, log_limit }).1
   has_waited = steps != finished(bureau, endless).1
   expect has_waited

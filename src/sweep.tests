@@ -1,3 +1,4 @@
+import ./helpers { finished }
 import ./samples { one_change }
 
 test "a sweep crashes each node after each step" {
@@ -22,21 +23,15 @@ test "no crashes make a refused change commit" {
   expect endings.committed == 0 and endings.presumed_commit == 0
 }
 
-fn steps_of(scenario: Scenario, gap: u32, crashes: List<Crash>) -> List<simulator.Step> {
-  var run = Simulator(scenario, Conditions { gap, crashes }), steps = List<simulator.Step>()
-  run.run(step => steps.push(step))
-  steps
-}
-
 // Every plan of up to two crashes, by plain loops. The second may follow the same step as the
 // first.
 fn plans_of_two(scenario: Scenario, gap: u32) -> List<List<Crash>> {
   var plans: List<List<Crash>> = [[]]
-  for step in steps_of(scenario, gap, []) {
+  for step in finished(scenario, Conditions { gap }).1 {
     for node in scenario.nodes() {
       first = Crash { node, after_step: step.number }
       plans.push([first])
-      for later in steps_of(scenario, gap, [first]) {
+      for later in finished(scenario, Conditions { gap, crashes: [first] }).1 {
         if later.number < step.number { continue }
         for other in scenario.nodes() {
           plans.push([first, Crash { node: other, after_step: later.number }])
@@ -55,7 +50,7 @@ test "a sweep of depth 2 counts what plain loops over every pair of crashes do" 
   plans = plans_of_two(bureau, gap)
   var expected = Map.of(bureau.changes.keys(), name => (name, Endings {}))
   for crashes in plans {
-    steps = steps_of(bureau, gap, crashes)
+    steps = finished(bureau, Conditions { gap, crashes }).1
     for change, _ in bureau.changes {
       own = steps.filter(step => step.change == change)
       presumed = own.filter(step => step.action is :receive(:request(_, :no_record)))

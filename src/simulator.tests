@@ -1,6 +1,6 @@
+import ./audit { audit }
 import ./helpers { finished }
-import ./protocol { Outcome, Record }
-import ./retention
+import ./protocol { Outcome }
 import ./samples { SmallLimit, one_change, payroll }
 
 test "each mix costs only the forced writes and messages that it needs" {
@@ -28,347 +28,6 @@ test "changes end the same way whether or not they overlap" (gap: u32) {
   for name, transaction in simulator.transactions {
     expect transaction.outcome == if name == "retire-di" { :abort } else { :commit }
     expect not transaction.nodes().any(node => transaction.has_record(node))
-  }
-}
-
-// A model of one node's log for one change, built only from the writes that the steps report.
-data ModelLog {
-  disk: List<Text> = [],
-  buffer: List<Text> = [],
-  is_unread: Bool = false,  // A crash left it a record, which the node has yet to recover.
-}
-
-fn ModelLog.kept(self, node: Node) -> List<Text> {
-  is_over = if node == :coordinator { @disk.has("end") } else { @disk.size > 1 }
-  if is_over { [] } else { @disk }
-}
-
-// A model of the timing in NOTES.md. Its numbers are written out, so that it notices if one of the
-// simulator's changes.
-data Timetable {
-  restarts: Map<Node, Ticks> = Map(),  // For each node that has had an outage.
-  killed: Set<Node> = Set(),
-  begun_count: Int = 0,
-  last_beginning: Ticks = 0,
-  latest: (Ticks, Int) = (0, 0),             // The last step's tick, and its turn within that tick.
-  timers: Map<(Node, Text), Ticks> = Map(),  // When each was last set.
-  due: List<Due> = [],
-  committed: Set<Text> = Set(),
-}
-
-// A send, an arrival or a flush that has to happen.
-data Due { time: Ticks, node: Node, change: Text, action: Action }
-
-fn Timetable.crash(edit self, crash: Crash, time: Ticks) {
-  match crash.outage {
-    :lasting(ticks) => @restarts[crash.node] = max(@restarts.get(crash.node) else 0, time + ticks)
-    :for_good => _ = @killed.add(crash.node)
-  }
-
-  @timers.retain((key, _) => key.0 != crash.node)
-  @due.retain(due => due.node != crash.node or due.action is :receive(_))
-}
-
-// Every planned crash happens, unless its node was killed first.
-fn Timetable.crashes_after(self, step: Int, planned: [Crash]) -> List<Crash> {
-  var crashes = List<Crash>()
-  for crash in planned {
-    is_dead = @killed.has(crash.node)
-      or crashes.any(earlier => earlier.node == crash.node and earlier.outage == :for_good)
-    if crash.after_step == step and not is_dead { crashes.push(crash) }
-  }
-
-  crashes
-}
-
-// `room_from` is the first tick at which the log had room for the step's change or, if the step
-// closes one out, at which there was one to close out.
-fn Timetable.check(edit self, step: Step, scenario: Scenario, gap: u32, room_from: Ticks) {
-  Step { time, node, change, action, .. } = step
-  is_down = @killed.has(node) or time < (@restarts.get(node) else 0)
-  expect is_down == (action is :miss(_))
-
-  turn = if action == :recover { 0 } else if action is :begin | :close_out { 1 } else { 2 }
-  expect @latest <= (time, turn)
-  @latest = (time, turn)
-
-  match action {
-    :begin => {
-      expect scenario.changes.keys().find(change) == @begun_count
-      expect time == @next_turn(gap, room_from)
-      (@begun_count, @last_beginning) = (@begun_count + 1, time)
-      @timers[(node, change)] = time
-      for name, _ in scenario.changes[change].members { @timers[(:system(name), change)] = time }
-    }
-    :close_out => {
-      expect node == :coordinator and time == @next_turn(gap, room_from)
-      expect step.effects == Effects { writes: [:forced(:end)] }
-      @due.retain(due => (due.node, due.change, due.action) != (node, change, :flush))
-    }
-    :time_out => {
-      expect @timers.get((node, change)) == time - if node == :coordinator { 10 } else { 15 }
-      @timers[(node, change)] = time
-    }
-    :recover => {
-      expect time == @restarts.get(node)
-      @timers[(node, change)] = time
-      if node == :coordinator { @expect_reminders(step, scenario) }
-    }
-    :miss(message) => @cross_off(Due { time, node, change, action: :receive(message) })
-    :send(_) | :receive(_) | :flush => @cross_off(Due { time, node, change, action })
-  }
-
-  if action is :send(message) {
-    to: Node = if message is :request(name, _) { :system(name) } else { :coordinator }
-    for ticks in step.arrivals {
-      @due.push(Due { time: time + ticks, node: to, change, action: :receive(message) })
-    }
-  }
-
-  for message in step.effects.messages {
-    @due.push(Due { time, node, change, action: :send(message) })
-  }
-
-  if step.effects.writes.any(write => write is :lazy(_)) {
-    @due.push(Due { time: time + 5, node, change, action: :flush })
-  }
-
-  if step.effects.outcome == :commit { @committed.add(change) }
-  for crash in step.crashes { @crash(crash, time) }
-}
-
-// A coordinator that recovers a change repeats its outcome to each system that would presume
-// wrongly.
-fn Timetable.expect_reminders(edit self, step: Step, scenario: Scenario) {
-  Step { time, node, change, .. } = step
-  outcome: Outcome = if @committed.has(change) { :commit } else { :abort }
-  for name, role in scenario.changes[change].members {
-    if role.presumption is some(presumed) and presumed != outcome {
-      @due.push(Due { time, node, change, action: :send(:request(name, :decision(outcome))) })
-    }
-  }
-}
-
-// The tick at which the next change begins, or has another closed out for it.
-fn Timetable.next_turn(self, gap: u32, room_from: Ticks) -> Ticks {
-  earliest = max(Int(gap) * @begun_count, max(@last_beginning, room_from))
-  max(earliest, @restarts.get(:coordinator) else 0)
-}
-
-fn Timetable.cross_off(edit self, due: Due) {
-  expect @due.has(due)
-  if @due.find(due) is some(at) { _ = @due.remove(at) }
-}
-
-// A model of the places in the coordinator's log, built only from the steps.
-data ModelPlaces {
-  held: Map<Text, List<Record>> = Map(),  // With the records that each has on disk.
-  freed: Map<Text, Ticks> = Map(),
-  most_held: Int = 0,
-  // Those with a buffered end record, and when each can be forced.
-  ending: Map<Text, Ticks> = Map(),
-}
-
-fn has_writer(change: scenario.Change) -> Bool {
-  change.members.values().has(:presumes_abort) or change.members.values().has(:presumes_commit)
-}
-
-// The first tick at which a change could have begun, as far as the log goes. It's none if the log
-// is still full.
-fn ModelPlaces.room_from(self, change: scenario.Change, log_limit: Limit?) -> Ticks? {
-  limit = log_limit else return 0
-  if not has_writer(change) { return 0 }
-  if @held.size >= limit { return none }
-  latest_first = @freed.values().sorted().reversed()
-  if latest_first.get(limit - @held.size - 1) is some(time) { time + 1 } else { 0 }
-}
-
-// The first tick at which one could be closed out for this change. It's none if it mustn't be.
-fn ModelPlaces.closing_from(self, next: scenario.Change?, conditions: Conditions) -> Ticks? {
-  if not conditions.makes_room or @room_from(try next, conditions.log_limit) is not none {
-    return none
-  }
-
-  @ending.values().min()
-}
-
-fn ModelPlaces.follow(edit self, step: Step, scenario: Scenario) {
-  if step.action == :begin and has_writer(scenario.changes[step.change]) {
-    @held[step.change] = []
-    @most_held = max(@most_held, @held.size)
-  }
-
-  var ended = List<Text>()
-  if step.node == :coordinator {
-    for write in step.effects.writes {
-      expect @held.has(step.change)
-      if write is :forced(record) { @held[step.change].push(record) }
-      if write == :lazy(:end) {
-        // Only recovery comes before a tick's beginnings.
-        @ending[step.change] = if step.action == :recover { step.time } else { step.time + 1 }
-      }
-    }
-
-    needs_no_record = step.effects.outcome == :abort and @held.get(step.change)?.is_empty() == true
-    if step.action is :flush | :close_out or needs_no_record { ended.push(step.change) }
-  }
-
-  if step.crashes.any(crash => crash.node == :coordinator) {
-    ended += @held.filter((_, records) => records.is_empty()).keys()
-    @ending.clear()
-  }
-
-  for change in ended {
-    @held.swap_remove(change)
-    @ending.swap_remove(change)
-    @freed[change] = step.time
-  }
-}
-
-// Checks the rules in NOTES.md on a whole run, from what an outsider sees of its steps.
-fn audit(scenario: Scenario, conditions: Conditions) {
-  var simulator = Simulator(scenario, conditions), logs = Map<(Text, Node), ModelLog>()
-  var outcomes = Map<Text, Outcome>(), received = Set<(Text, Message)>(), timetable = Timetable {}
-  var model = ModelPlaces {}, closed = Set<Text>()
-  for crash in conditions.crashes {
-    if crash.after_step == 0 { timetable.crash(crash, time: 0) }
-  }
-
-  while simulator.advance() is some(step) {
-    expect step.crashes == timetable.crashes_after(step.number, conditions.crashes)
-    closing_from =
-      model.closing_from(scenario.changes.values().get(timetable.begun_count), conditions)
-    room_from = if step.action == :close_out {
-      closing_from
-    } else {
-      model.room_from(scenario.changes[step.change], conditions.log_limit)
-    }
-
-    expect step.action is not :begin | :close_out or room_from is not none
-
-    // The coordinator never takes up a change that it closed out, though it still answers
-    // inquiries.
-    if step.node == :coordinator and closed.has(step.change) {
-      expect step.action is :send(_) | :receive(_) | :miss(_) and step.effects.writes == []
-      expect step.effects.messages.all(message => message is :request(_, :no_record))
-    }
-
-    if step.action == :close_out {
-      expect step.change == scenario.changes.keys().first_where(change => model.ending.has(change))
-      closed.add(step.change)
-    } else if closing_from is some(time) and not timetable.killed.has(:coordinator) {
-      // No chance to make room is missed.
-      turn = timetable.next_turn(conditions.gap, time)
-      expect step.time < turn or (step.time == turn and step.action == :recover)
-    }
-
-    timetable.check(step, scenario, conditions.gap, room_from else 0)
-    model.follow(step, scenario)
-    expect simulator.admission.places.holders == Set.of(model.held.keys())
-    expect simulator.admission.places.freed == model.freed
-      and simulator.admission.places.most_held == model.most_held
-    for change, transaction in simulator.transactions {
-      expect simulator.admission.places.holders.has(change)
-        or not transaction.has_record(:coordinator)
-    }
-
-    members = scenario.changes[step.change].members
-    if step.action is :receive(message) { received.add((step.change, message)) }
-    if step.action is :send(:request(to, request)) {
-      expect members[to] != :read_only or request == :prepare
-    }
-
-    if step.effects.outcome is some(outcome) {
-      expect outcomes.get_or_insert(step.change, outcome) == outcome
-      expect outcome == :abort
-        or members.all((name, _) => received.has((step.change, :reply(name, :yes))))
-    }
-
-    if step.effects.writes.any(write => write is :lazy(:end) | :forced(:end)) {
-      misled: protocol.Role = if outcomes.get(step.change) == :commit {
-        :presumes_abort
-      } else {
-        :presumes_commit
-      }
-
-      for name, role in members {
-        expect role != misled or received.has((step.change, :reply(name, :acknowledgment)))
-      }
-    }
-
-    // A node does nothing until it has recovered each record that a crash left it, once.
-    if step.action is not :recover | :miss(_) {
-      expect not logs.any((key, other) => key.1 == step.node and other.is_unread)
-    }
-
-    edit log = logs.get_or_insert((step.change, step.node), ModelLog {})
-    if step.action == :recover {
-      expect log.is_unread
-      log.is_unread = false
-    }
-
-    if step.action == :flush { log.disk += replace(edit log.buffer, []) }
-    for write in step.effects.writes {
-      match write {
-        :forced(record) => log.disk.push(record.name())
-        :lazy(record) => log.buffer.push(record.name())
-      }
-    }
-
-    for crash in step.crashes {
-      for change, _ in scenario.changes {
-        if edit logs.get((change, crash.node)) is some(lost) {
-          lost.buffer.clear()
-          lost.is_unread = not lost.kept(crash.node).is_empty()
-        }
-      }
-    }
-
-    transaction = simulator.transactions[step.change]
-    listed = retention.kept_records(transaction)
-    for node in transaction.nodes() {
-      expect listed.filter(kept => kept.node == node).map(kept => kept.record.name())
-        == (logs.get((step.change, node)) else ModelLog {}).kept(node)
-    }
-  }
-
-  expect timetable.due == []
-  expect logs.all((key, log) => not log.is_unread or timetable.killed.has(key.1))
-  for node in scenario.nodes() {
-    expect simulator.is_up(node) == not timetable.killed.has(node)
-  }
-
-  for _, transaction in simulator.transactions {
-    expect_to_wait_only_for(timetable.killed, transaction)
-  }
-
-  // Only a dead coordinator or a log that's full for good stops a change from beginning.
-  if scenario.changes.values().get(simulator.transactions.size) is some(next) {
-    expect timetable.killed.has(:coordinator) or model.room_from(next, conditions.log_limit) is none
-  }
-
-  if not timetable.killed.is_empty() { return }
-  expect simulator.transactions.size == scenario.changes.size
-  expect simulator.admission.places.holders.is_empty()
-  for _, transaction in simulator.transactions {
-    expect transaction.outcome is not none and retention.kept_records(transaction) == []
-    for _, system in transaction.participants {
-      expect system.role == :read_only or system.applied == transaction.outcome
-    }
-  }
-}
-
-// Rule 6, as far as it can hold: a live node that hasn't finished is waiting for a killed one.
-fn expect_to_wait_only_for(killed: Set<Node>, transaction: Transaction) {
-  if not killed.has(:coordinator) {
-    awaited = transaction.coordinator.awaited
-    expect transaction.outcome is not none and awaited.all(name => killed.has(:system(name)))
-    expect transaction.has_record(:coordinator) == not awaited.is_empty()
-  }
-
-  for name, system in transaction.participants {
-    if killed.has(:system(name)) { continue }
-    expect system.stage == :forgotten or (system.stage == :in_doubt and killed.has(:coordinator))
   }
 }
 

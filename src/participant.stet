@@ -52,6 +52,10 @@ pub fn Participant.crash(edit self) {
   }
 }
 
+// A crash leaves a system in doubt or else with nothing, so there's no more to rebuild. If it's in
+// doubt, it may have missed the decision, and asks at once, just as it would when it timed out.
+pub fn Participant.recover(edit self) -> Effects { @time_out() }
+
 fn Participant.vote(edit self) -> Effects {
   match @stage {
     :working if @refuses => Effects { ..@give_up(), messages: @say(:no) }

@@ -113,6 +113,8 @@ pub fn Transaction.allows(self, event: Event) -> Bool {
   }
 }
 
+// Has one node act on an event. Its claims give the rules in the order of NOTES.md, and then the
+// bookkeeping.
 pub fn Transaction.step(edit self, event: Event) -> Effects {
   require @allows(event)
 
@@ -123,36 +125,6 @@ pub fn Transaction.step(edit self, event: Event) -> Effects {
   claim old @outcome is none or @outcome == old @outcome
   claim every name, was in old @participants {
     if was.stage == :forgotten { @participants.get(name) == was }
-  }
-
-  // Rule 9: a change needs its place until it's cleared, and never again.
-  claim @needs_place() == ((old self).needs_place() and not @coordinator.is_cleared())
-
-  // Rule 12: closing out ends a change, and then the coordinator only ever says "no record" of it.
-  claim if event == :close_out and (old @coordinator).can_close_out() { @has_ended() }
-  claim if (old self).has_ended() { @has_ended() }
-  claim if (old self).has_ended() and event.node() == :coordinator {
-    result.writes.is_empty()
-      and every message in result.messages { message is :request(_, :no_record) }
-  }
-
-  // An event leaves the other nodes alone.
-  claim event.node() == :coordinator or identical(@coordinator, old @coordinator)
-  claim every name, was in old @participants {
-    event.node() == :system(name) or @participants.get(name) == was
-  }
-
-  // `sent` is exactly what the nodes have sent, and the systems stay as they began.
-  claim every message: Message {
-    @sent.has(message) == ((old @sent).has(message) or result.messages.has(message))
-  }
-
-  // An acknowledgment counts once it's delivered, and not if the coordinator has yet to recover.
-  claim every name: Name {
-    @acknowledged.has(name)
-      == ((old @acknowledged).has(name)
-        or (event == :deliver(:reply(name, :acknowledgment))
-          and old @coordinator.stage != :crashed))
   }
 
   // Rule 3, a step at a time, so that anything may happen in between: a system that's in doubt
@@ -174,46 +146,29 @@ pub fn Transaction.step(edit self, event: Event) -> Effects {
     @outcome is not none and @participants[name].applied == @outcome and result.outcome == @outcome
   }
 
-  // The coordinator is running, except between a crash and its recovery.
-  claim (@coordinator.stage == :crashed)
-    == (event == :local(:coordinator, :crash)
-      or (old @coordinator.stage == :crashed and event != :local(:coordinator, :recover)))
-
-  // Rule 4: the coordinator stops waiting for a system as soon as it has its acknowledgment.
+  // Rule 4: the coordinator stops waiting for a system as soon as it has its acknowledgment, and
+  // only recovery from a crash makes it wait for the same one again.
   claim if event is :deliver(:reply(name, :acknowledgment)) and @coordinator.stage != :voting {
     not @coordinator.awaited.has(name)
   }
 
-  // Only recovery from a crash makes it wait for the same acknowledgment again.
   claim if old @coordinator.stage is :completing(_) | :forgotten {
     every name in @coordinator.awaited { (old @coordinator.awaited).has(name) }
   }
 
-  // It only counts as having resumed once it has crashed.
-  claim if @coordinator.has_resumed {
-    old @coordinator.has_resumed or old @coordinator.stage == :crashed
-  }
-
-  // The disks change by just the writes that the step lists. No write is listed twice, except that
-  // closing out forces the end record that's in the buffer.
-  claim identical(@disks, (old @disks).after(event, result.writes))
-  claim every write in result.writes {
-    result.writes.count_of(write) == 1
-      and (event == :close_out or (old @disks).lacks(event.node(), write))
-  }
-
-  claim if event == :close_out {
-    result.writes == if (old self).buffers(:coordinator, :end) { [:forced(:end)] } else { [] }
-  }
-
-  // A record names the same systems from when it's forced until it goes.
+  // Rule 4: a record names the same systems from when it's forced until it goes.
   claim @coordinator.log.initiation is none
     or @coordinator.log.initiation == old @coordinator.log.initiation
   claim @coordinator.log.commit is none
     or @coordinator.log.commit == old @coordinator.log.commit
     or result.writes.has(:forced(:decision(:commit)))
 
-  // A crash leaves a node with nothing but its disk.
+  // Rule 5: a reader lists no write.
+  claim if event.node() is :system(name) and @participants[name].role == :read_only {
+    result.writes.is_empty()
+  }
+
+  // Rule 8: a crash leaves a node with nothing but its disk.
   claim if event == :local(:coordinator, :crash) {
     @coordinator.stage == :crashed
       and @coordinator.members.is_empty()
@@ -224,16 +179,67 @@ pub fn Transaction.step(edit self, event: Event) -> Effects {
     knows_only_its_disk(@participants[name], @disks)
   }
 
-  // Rule 5: a reader lists no write.
-  claim if event.node() is :system(name) and @participants[name].role == :read_only {
-    result.writes.is_empty()
+  // Rule 8: no write is listed twice, except that closing out forces the end record that's in the
+  // buffer.
+  claim every write in result.writes {
+    result.writes.count_of(write) == 1
+      and (event == :close_out or (old @disks).lacks(event.node(), write))
   }
 
+  claim if event == :close_out {
+    result.writes == if (old self).buffers(:coordinator, :end) { [:forced(:end)] } else { [] }
+  }
+
+  // Rule 9: a change needs its place until it's cleared, and never again.
+  claim @needs_place() == ((old self).needs_place() and not @coordinator.is_cleared())
+
+  // Rule 12: closing out ends a change, and then the coordinator only ever says "no record" of it.
+  claim if event == :close_out and (old @coordinator).can_close_out() { @has_ended() }
+  claim if (old self).has_ended() { @has_ended() }
+  claim if (old self).has_ended() and event.node() == :coordinator {
+    result.writes.is_empty()
+      and every message in result.messages { message is :request(_, :no_record) }
+  }
+
+  // The rest is bookkeeping, which ties the fields that the rules read to what really happened.
+
+  // An event leaves the other nodes alone.
+  claim event.node() == :coordinator or identical(@coordinator, old @coordinator)
+  claim every name, was in old @participants {
+    event.node() == :system(name) or @participants.get(name) == was
+  }
+
+  // The systems stay as they began.
   claim every name, was in old @participants {
     @participants.get(name) is some(system)
       and system.role == was.role
       and system.refuses == was.refuses
   }
+
+  // The coordinator is running, except between a crash and its recovery. It only counts as having
+  // resumed once it has crashed.
+  claim (@coordinator.stage == :crashed)
+    == (event == :local(:coordinator, :crash)
+      or (old @coordinator.stage == :crashed and event != :local(:coordinator, :recover)))
+  claim if @coordinator.has_resumed {
+    old @coordinator.has_resumed or old @coordinator.stage == :crashed
+  }
+
+  // `sent` is exactly what the nodes have sent.
+  claim every message: Message {
+    @sent.has(message) == ((old @sent).has(message) or result.messages.has(message))
+  }
+
+  // An acknowledgment counts once it's delivered, and not if the coordinator has yet to recover.
+  claim every name: Name {
+    @acknowledged.has(name)
+      == ((old @acknowledged).has(name)
+        or (event == :deliver(:reply(name, :acknowledgment))
+          and old @coordinator.stage != :crashed))
+  }
+
+  // The disks change by just the writes that the step lists.
+  claim identical(@disks, (old @disks).after(event, result.writes))
 
   match event {
     :deliver(:reply(name, reply)) => @deliver_reply(name, reply)
@@ -330,7 +336,8 @@ fn Transaction.at_participant(edit self, name: Name, incident: Incident) -> Effe
   edit participant = @participants[name]
   var effects = Effects {}
   match incident {
-    :time_out | :recover => effects = participant.time_out()
+    :time_out => effects = participant.time_out()
+    :recover => effects = participant.recover()
     :flush => participant.flush()
     :crash => participant.crash()
   }

@@ -2,16 +2,15 @@
 # Runs 50,000 changes whose records pile up at the coordinator, which takes over 100 million steps.
 # From the project's top: stet build -o tmp/commits && PROGRAM=tmp/commits slow/crashes.sh
 set -eu
+. "$(dirname "$0")/../test/helpers.sh"
 
+PROGRAM=$(realpath "$PROGRAM")
 folder=$(mktemp -d)
 trap 'rm -r "$folder"' EXIT
-{
-  printf 'system a presumes-abort\nsystem c presumes-commit\nsystem r read-only\n'
-  seq 50000 | sed 's/.*/change employee-& a c r/'
-} > "$folder/bureau"
+cd "$folder"
 
+bureau 50000 > piled
 for options in "--crash-rate 100" "--gap 0 --crash-rate 10"; do
-  timeout 150 "$PROGRAM" run "$folder/bureau" $options > "$folder/out" ||
-    { echo "failed or too slow: $options"; exit 1; }
-  [ "$(grep -Ec 'a committed, c committed|a aborted, c aborted' "$folder/out")" = 50000 ]
+  run_within 150 piled $options
+  expect_agreed 50000
 done

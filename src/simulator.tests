@@ -321,7 +321,7 @@ test "a repeated answer isn't a second presumption" {
   expect steps.count(step => step.is_presumption()) == 1
 }
 
-// Heavier losses only make a run longer. test/run.sh tries the heaviest.
+// Heavier losses only make a run longer. test/crashes.sh tries the heaviest.
 type Chance = Int where 0 <= it <= 60
 
 test "the rules hold as overlapping changes meet a bad network and crashes" (

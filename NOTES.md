@@ -23,9 +23,8 @@
     after there is one, and closes nothing out if a place has been freed by then.
 14. Whether a file ends its lines with LF, CR or CR LF never changes its meaning, and no white space
     joins two words into one name.
-15. An option changes nothing until it applies. A limit that no change waits for leaves a run as it
-    was, and so does `--make-room` where no change would wait for a place. A stopped run is the start
-    of the same run without `--stop`.
+15. A limit that no change waits for changes nothing, and nor does `--make-room` where no change would
+    wait for a place. A stopped run is the start of the same run without `--stop`.
 16. Random crashes reach every change that begins. At any rate the run still ends, and the same seed
     gives the same run.
 
@@ -36,10 +35,9 @@
 - A crash may bring back a record that everyone had acknowledged, and the coordinator then asks
   again. If one of those systems has died meanwhile, the record stays for good.
 - A lazy write that a crash loses counts as a disk write, and counts again when it's redone.
-- A step is one node beginning a change, sending or receiving one message, timing out, flushing or
-  recovering. A disk write is part of the step that causes it, and comes before that step's messages.
-- A message takes 1 tick, or 2 to 60 if it's delayed. A lazy write is flushed after 5 ticks, and a
-  forced write for another change doesn't flush it early.
+- A disk write is part of the step that causes it, and comes before that step's messages.
+- A delayed message takes 2 to 60 ticks. A lazy write is flushed after 5 ticks, and a forced write for
+  another change doesn't flush it early.
 - The coordinator aborts a vote after 10 ticks, and doesn't repeat a prepare. It repeats a decision
   every 10 ticks to those it waits for.
 - A system that hasn't been asked to vote gives up after 15 ticks. One that's in doubt asks every 15.
@@ -47,13 +45,13 @@
 - A system that has finished with a change answers a repeated prepare with no, even a reader that
   voted yes. If that no arrives ahead of the yes, the change aborts.
 - The report says "only read" of a reader whatever happened, even if it was down or refused.
-- A crash loses a node's lazy writes, its unsent messages, and work that it hasn't voted on. A crash
-  after step 0 comes before the run, and one after a step that's never reached does nothing. So does
-  one of a node that's been killed.
-- In `--crash` and `--kill`, a step is plain digits with no sign.
-- `--crash NODE@STEP+TICKS` restarts the node TICKS ticks after that crash. TICKS is plain digits,
-  from 1 to 1,000,000, and `--kill` takes none. Every other crash lasts 25 ticks. A node that crashes
-  while it's down restarts at the later of its two times.
+- A crash loses a node's unsent messages, and work that it hasn't voted on. A crash after step 0 comes
+  before the run, and one after a step that's never reached does nothing. So does one of a node that's
+  been killed.
+- In `--crash` and `--kill`, STEP and TICKS are plain digits with no sign. TICKS is from 1 to 1,000,000,
+  and `--kill` takes none.
+- An outage counts from its own crash, and a node that crashes while it's down restarts at the later
+  of its two times.
 - A node that restarts recovers all of its records, oldest first, before the tick's other steps. The
   coordinator then repeats each record's decision to every system that it names, a record at a time.
 - Changes begin in the scenario's order, ahead of their tick's messages, timeouts and flushes. One
@@ -70,8 +68,7 @@
   acknowledgment ended the coordinator's last wait, and is shown only once the place is freed. The
   longest wait is among changes that began, and includes waiting for a coordinator that's down. With
   `--stop`, a change that isn't due yet counts as not begun.
-- A run ends when nothing more can happen, so by then only a killed node is down. Retries that only a
-  killed node could answer are left out.
+- A run ends when nothing more can happen. Retries that only a killed node could answer are left out.
 - `--stop` reports the moment right after its step. A node that has yet to restart is "(down)" there,
   even if that step is the run's last.
 - `--lose` stops at 99, so that every run ends.

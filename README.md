@@ -1,9 +1,28 @@
 # When Commit Records Can Go
 
-A simulator of two-phase commit across systems that disagree about what a forgotten transaction
-means. Some presume that it aborted, some presume that it committed, and some only read. The
-coordinator waits for just the systems whose presumption would be wrong, and then forgets. Anyone
-who asks later hears "no record", and presumes correctly.
+This program simulates two-phase commit across systems that disagree about what a forgotten
+transaction means. It shows which records a coordinator has to write, and when it may discard them,
+even if nodes crash and messages are lost.
+
+A payroll bureau makes each change to an employee in several systems at once. A coordinator asks those
+systems to vote, decides whether the change commits or aborts, and tells them. It can't remember every
+change forever, so a system that missed the decision and asks later may hear "no record". Some systems
+then presume that the change aborted, and some presume that it committed. Others only read, and never
+need to know. The coordinator waits for an acknowledgment from just the systems whose presumption
+would be wrong, and then forgets. Anyone who asks after that presumes correctly.
+
+## The words that it uses
+
+- A **node** is the coordinator or one of the systems.
+- To **force** a record is to put it on disk before doing anything else. A **lazy** write is cheaper. It
+  waits in a buffer until the node **flushes** it to disk, and a crash before then loses it.
+- A **step** is one thing that one node does: it begins a change, sends or receives one message, times
+  out, flushes, recovers a record or closes a change out. Steps are numbered from 1, and a crash
+  comes between two of them.
+- A **tick** is the unit of simulated time. A message normally takes one tick to arrive, and a tick can
+  hold many steps.
+
+The coordinator forces as little as it can:
 
 | When | The coordinator forces | It waits for |
 |-|-|-|
@@ -11,46 +30,97 @@ who asks later hears "no record", and presumes correctly.
 | On commit | a commit record, unless everyone only reads | those who presume abort |
 | On abort | nothing | those who presume commit |
 
+If it has records of a change that awaits nobody, it writes a lazy end record. It discards them all
+when that reaches the disk.
+
 ## Running it
+
+A scenario is a file that lists the systems, the changes that span them, and any votes against a
+change. This is examples/payroll.txt:
+
+    # A payroll bureau's systems, and a morning's changes to its employees.
+    system ledger    presumes-abort
+    system bank      presumes-abort
+    system pensions  presumes-commit
+    system tax-codes read-only
+
+    change hire-ada    ledger pensions tax-codes
+    change pay-bo      ledger bank
+    change enroll-cy   pensions tax-codes
+    change retire-di   ledger bank pensions
+    change check-eve   tax-codes
+
+    refuse retire-di bank
+
+Build the program, and run that scenario:
 
     stet build -o tmp/commits
     tmp/commits run examples/payroll.txt
 
-A run reports each change's outcome, each node's disk writes, and why each remaining record is kept.
-It exits with 2 if the scenario or an option is wrong. `tmp/commits run --help` lists the options.
+It prints:
+
+    Outcomes after 80 steps
+      CHANGE     OUTCOME    COORDINATOR FORCED  SYSTEMS
+      hire-ada   committed  initiation, commit  ledger committed, pensions committed, tax-codes only read
+      pay-bo     committed  commit              ledger committed, bank committed
+      enroll-cy  committed  initiation, commit  pensions committed, tax-codes only read
+      retire-di  aborted    initiation          ledger aborted, bank aborted, pensions aborted
+      check-eve  committed  nothing             tax-codes only read
+
+    Disk writes
+      NODE         FORCED  LAZY
+      coordinator  6       4
+      ledger       5       1
+      bank         2       0
+      pensions     4       2
+      tax-codes    0       0
+
+    Records kept
+      none
+
+The first table says how each change ended. retire-di aborted because bank voted against it. The
+second counts each node's disk writes. The third lists the records that are still on disk, and there
+are none here, because nothing went wrong.
+
+Now kill ledger after step 13, when it has voted for hire-ada but hasn't heard the decision, and stop
+after step 18:
+
+    tmp/commits run examples/payroll.txt --kill ledger@13 --stop 18
+
+The report ends with the reason that each record has to stay:
+
+    Records kept
+      CHANGE    NODE         RECORD      REASON
+      hire-ada  coordinator  initiation  commit not acknowledged by ledger, who would presume abort
+      hire-ada  coordinator  commit      commit not acknowledged by ledger, who would presume abort
+      hire-ada  ledger       prepared    it promised to commit if told, and doesn't know the outcome
+
+A killed node never comes back. One that's crashed with `--crash NODE@STEP` restarts after 25 ticks,
+and `--crash NODE@STEP+TICKS` sets another length. `--trace` prints every step with its number, which
+is how to find the one to crash after.
 
     # pensions loses its unforced commit record, asks, and presumes correctly
     tmp/commits run examples/payroll.txt --trace --crash pensions@17
 
-    # ledger dies before it acknowledges, so the commit record has to stay
-    tmp/commits run examples/payroll.txt --kill ledger@13
-
-    # the records on disk after 19 steps
-    tmp/commits run examples/payroll.txt --stop 19
-
     # all the changes at once, on a bad network, with random crashes
     tmp/commits run examples/payroll.txt --gap 0 --lose 10 --delay 10 --duplicate 10 --crash-rate 3 --seed 7
 
-    # every way to crash up to two nodes between steps
+    # every way to crash up to two nodes between steps, and how often each change commits
     tmp/commits sweep examples/payroll.txt --depth 2
 
-A scenario lists systems, the changes that span them, and any votes against a change:
+`tmp/commits run --help` lists all the options. The program exits with 2 if the scenario or an option
+is wrong.
 
-    system ledger    presumes-abort
-    system pensions  presumes-commit
-    system tax-codes read-only
-    change hire-ada ledger pensions tax-codes
-    refuse hire-ada pensions   # pensions votes no
-
-A line, and any comment on it, ends with a line feed, a carriage return, or the two as CR LF. A file
-may mix them. Outside a comment, white space that isn't ASCII, such as a no-break space, is refused.
+In a scenario, a comment starts with `#`. A line, and any comment on it, ends with a line feed, a
+carriage return, or the two as CR LF, and a file may mix them. Outside a comment, white space that
+isn't ASCII, such as a no-break space, is refused.
 
 ## Random crashes
 
-`--crash-rate` is the chance that some node crashes after a step, for 25 ticks. So that every run
-ends, **a step is spared if it comes 10 ticks or more after its change began.** With no faults, a change
-is over by then. Every change meets the same rate, however late it begins, and at 100 a crash follows
-each beginning.
+`--crash-rate` is the chance, in percent, that some node crashes after a step, for 25 ticks. So that
+every run ends, **a step is spared if it comes 10 ticks or more after its change began.** With no
+faults, a change is over by then. Every change meets the same rate, however late it begins, and at 100
+a crash follows each beginning.
 
 So timeouts, and recoveries from random crashes, bring on no crash themselves, though a newer change's
 steps can crash a node that's busy with them. To crash one after just such a step, use `--crash` or
@@ -151,7 +221,7 @@ joins them. The claims are there, and in src/safety.stet, src/disks.stet and src
 Those proofs stop at one change, and at what a node does about one event. They don't say that a
 message ever arrives or that a timer fires. The simulator chooses those events, and just the rules
 below are proved of it, for any number of changes and through any crashes. Their claims are in
-src/simulator.stet and src/places.stet.
+src/simulator.stet, src/admission.stet and src/places.stet.
 
 - No more changes hold places in the coordinator's log than the limit allows.
 - Every change with a record on the coordinator's disk holds a place.
@@ -184,15 +254,30 @@ messages that a node produced, and a change begins only once.
 - A full log only delays a change's beginning, in the scenario's order, until the tick after a place
   is freed. If no node is killed, every change begins and ends, and every place comes back. A limit
   that's as high as the most places held without one changes nothing, even with random faults.
-- Which change is closed out and at which tick, that it's for the next change and only once that's
-  due, that there's just one for each, and that no flush follows. Where no change would wait for a
-  place, `--make-room` changes nothing.
+- The change that's closed out is the right one, at the right tick. It's closed for the next change,
+  only once that's due, and just one is closed for each. No flush follows. Where no change would wait
+  for a place, `--make-room` changes nothing.
 - A run's work grows in proportion to its steps and crashes, however long its changes wait and however
   many systems they span.
 - Random crashes reach every change at the given rate, they spare just the steps above, and the run
   still ends. A stopped run is the start of the same run without `--stop`.
-- The ticks, names and totals that `--log-report` shows.
-- The report's adding up and wording, including that a closed change's end record counts once, and
-  which systems it says have yet to vote.
-- The trace, the sweep's runs and counts, the rates of random faults, the scenario reader and the
-  command line.
+- `--log-report` shows the right ticks, names and totals.
+- The report adds up the writes correctly, and counts a closed change's end record once. It words each
+  outcome and reason correctly, and names the systems that have yet to vote.
+- The trace describes each step and crash that happens.
+- A sweep tries every choice of crashes up to its depth, and counts how the changes end.
+- Each network fault does only what it says, about the given share of messages is lost, and a seed
+  repeats its run.
+- A scenario and the options are read as described above, and a mistake in either is refused.
+
+## Working on it
+
+NOTES.md has the rules that must always hold, by the numbers that the code's comments use, and the
+smaller rules that this page leaves out. To check a change, run `stet prove --thorough` and then
+`stet test --thorough --scripts`.
+
+A module's tests are beside it, and the command's are in src/main.tests and, by topic, in src/command/.
+src/audit.tests checks whole runs against the models in src/models/. Those models and the spec
+functions are kept apart from the code on purpose, even where they look like copies of it. The scripts
+in test/ run the built program on large scenarios, and slow/crashes.sh, which takes over a minute, is
+run by hand.

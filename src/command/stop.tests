@@ -61,6 +61,18 @@ test "a stopped run tells a record that awaits a flush from one that awaits a vo
   expect commits(text, arguments) == CommandResult { stdout }
 }
 
+test "a run that's stopped after a kill gives the reasons that README.md shows" {
+  expected = """
+    Records kept
+      CHANGE    NODE         RECORD      REASON
+      hire-ada  coordinator  initiation  commit not acknowledged by ledger, who would presume abort
+      hire-ada  coordinator  commit      commit not acknowledged by ledger, who would presume abort
+      hire-ada  ledger       prepared    it promised to commit if told, and doesn't know the outcome
+
+    """
+  expect printed(payroll, "--kill ledger@13 --stop 18").ends_with(expected)
+}
+
 test "a crashed node is reported down only if the run is stopped before it restarts" {
   // The run has 80 steps. bank has no record to recover, so its restart isn't one of them.
   (options, expected) = each(
